@@ -1,5 +1,6 @@
-// Which head is on which body, where each body is, and who knows and holds what.
+// Which head is on which body, where each body is, who knows and holds what, and what's been done.
 import arrays
+import ./agenda { Task, prerequisite }
 import ./cast { Body, Fact, Head, Item, Pair, Room }
 
 pub type Household {
@@ -7,6 +8,7 @@ pub type Household {
   rooms: [Room; 5],     // by body
   holders: [Body?; 5],  // by item
   learned: List<(Head, Fact)> = [],
+  pub readonly done: List<Task> = [],
 }
   // Each body has one place for a head, and each head is in exactly one of those places.
   claim every head: Head { @heads.count(each => each == head) == 1 }
@@ -89,4 +91,43 @@ fn donor(caught: [Bool; 5], body: Body) -> Body {
   }
 
   body
+}
+
+// All that stands between a pair and a task.
+pub data Missing { knowledge: Bool, ability: Bool, tool: Item? = none, first: Task? = none }
+
+pub fn Household.missing(self, body: Body, task: Task) -> Missing? {
+  var missing = Missing {
+    knowledge: not @knows(@head_on(body), task.fact),
+    ability: body.ability != task.ability,
+  }
+
+  if task.tool is some(tool) and @holder(tool) != body { missing.tool = tool }
+  if prerequisite(task) is some(first) and not @done.has(first) { missing.first = first }
+  if missing == (Missing { knowledge: false, ability: false }) { none } else { missing }
+}
+
+// Goes to the task's room and does it, or else returns what's missing.
+pub fn Household.attempt(edit self, body: Body, task: Task) -> Missing? {
+  spec knew = (old self).knows((old self).head_on(body), task.fact)
+  spec able = body.ability == task.ability
+  spec equipped = if task.tool is some(tool) { (old self).holder(tool) == body } else { true }
+  spec in_order = if prerequisite(task) is some(first) { (old @done).has(first) } else { true }
+  claim (result is none) == (knew and able and equipped and in_order)
+  claim if result is none { @done == old @done + [task] } else { identical(self, old self) }
+  claim if result is some(lacks) {
+    lacks.knowledge == (not knew)
+      and lacks.ability == (not able)
+      and lacks.tool == (if equipped { none } else { task.tool })
+      and lacks.first == (if in_order { none } else { prerequisite(task) })
+  }
+
+  if @missing(body, task) is some(missing) { return missing }
+  @walk(body, task.room)
+  @done.push(task)
+
+  // One prize goes to the head that won it, and the other to the body.
+  if task is :parrot { @learned.push((@head_on(body), :combination)) }
+  if task is :safe { @holders[Int(Item.teapot)] = body }
+  none
 }

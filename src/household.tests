@@ -40,3 +40,52 @@ test "a sneeze agrees with passing the heads along a list" (
     expect house.heads == model
   }
 }
+
+// Brings a head and a body together, with everyone else out of the way.
+fn Household.fit(edit self, head: Head, body: Body) {
+  from = @body_under(head)
+  if from == body { return }
+  for each in Body.all {
+    @walk(each, if each == from or each == body { :cellar } else { :hall })
+  }
+
+  @sneeze(body)
+}
+
+test "a refusal says whether the knowledge or the ability is missing" {
+  var house = Household()
+  expect house.attempt(:pip, :chimney) == Missing { knowledge: true, ability: false }
+  expect house.attempt(:maud, :chimney) == Missing { knowledge: false, ability: true }
+  expect house.attempt(:pip, :range)
+    == Missing { knowledge: true, ability: true, tool: :matches, first: :chimney }
+  expect house == Household()
+
+  house.fit(:maud, :pip)
+  expect house.attempt(:pip, :chimney) is none
+  expect house.done == [:chimney] and house.room_of(:pip) == :kitchen
+}
+
+test "in one piece, nobody is up to a chore, and somebody is up to each request" {
+  task = each(Task.all)
+  house = Household()
+  is_possible =
+    Body.all.any(body => house.knows(body.owner, task.fact) and body.ability == task.ability)
+  expect is_possible == (task.kind is :request)
+}
+
+test "a secret leaves with the head that heard it, and the teapot stays with the body" {
+  var house = Household()
+  listener = each(Head.cook, Head.pip)
+  house.fit(listener, :grimble)
+  expect house.attempt(:grimble, :parrot)
+    == Missing { knowledge: false, ability: false, tool: :toffee }
+  house.hand_over(:toffee, :grimble)
+  expect house.attempt(:grimble, :parrot) is none
+
+  house.fit(listener, :maud)
+  expect Head.all.filter(head => house.knows(head, :combination)) == [listener]
+  expect house.attempt(:maud, :safe) is none
+
+  house.fit(listener, :colonel)
+  expect house.holder(:teapot) == :maud
+}
