@@ -1,0 +1,188 @@
+// One afternoon: the orders, the clock, and the sneezes that nobody asked for. It reports what
+// happens as events, and leaves the words to the narrator.
+import random
+import ./agenda { Task }
+import ./cast { Body, Head, Item, Pair, Room }
+import ./household { Household, Missing }
+
+pub const arrival_turn = 30
+pub const last_turn = 40
+const turns_per_tickle = 4
+
+pub type Turn = Int where 0 <= it <= last_turn
+
+pub type Order =
+  | perform(Body, Task)
+  | go(Body, Room)
+  | sneeze(Body)
+  | sneeze_at(Body, Body)
+  | give(Body, Item, Body)
+  | fetch(Body, Item)
+  | wait
+  | let_in
+  | show_out
+
+pub type Refusal =
+  | unfit(Pair, Task, Missing)
+  | already_done(Task)
+  | already_there(Pair, Room)
+  | already_holding(Pair, Item)
+  | not_holding(Pair, Item)
+  | same_person(Pair)
+  | inspector_not_here
+  | inspector_here
+
+pub data Sneeze {
+  sneezer: Pair,
+  room: Room,
+  was_ordered: Bool,
+  was_alone: Bool,
+  was_seen: Bool,
+  landings: List<Pair>,
+}
+
+pub type Event =
+  | performed(Pair, Task)
+  | walked(Pair, Room)
+  | handed(Pair, Item, Pair)
+  | sneezed(Sneeze)
+  | stifled(Pair)
+  | waited
+  | inspector_arrived
+
+pub type Game {
+  pub readonly house: Household,
+  pub readonly turn: Turn = 0,
+  pub readonly tickled: Head,
+  pub readonly done_in_time: List<Task> = [],
+  pub readonly sneezes_seen: Size = 0,
+  rng: random.Rng,
+}
+
+// The pepper has just been spilled, and nobody has their own head.
+pub fn Game.new(seed: Int) -> Game {
+  var rng = random.new(seed), house = Household()
+  while house.matched_count() > 0 { house.sneeze(Body.all[rng.below(5)]) }
+  tickled = Head.all[rng.below(5)]
+  Game { house, tickled, rng }
+}
+
+pub fn Game.is_teatime(self) -> Bool { @turn >= arrival_turn }
+
+pub fn Game.is_over(self) -> Bool {
+  @turn == last_turn
+    or (Task.all.all(task => @house.done.has(task)) and @house.matched_count() == 5)
+}
+
+// How many orders it will be until the tickled head sneezes.
+pub fn Game.orders_until_sneeze(self) -> Int { turns_per_tickle - @turn % turns_per_tickle }
+
+// Carries out an order and lets the time pass, or fails with a Refusal.
+pub fn Game.play(edit self, order: Order) -> List<Event> {
+  require not @is_over()
+
+  claim if fails { identical(self, old self) }
+  claim if succeeds { @turn > old @turn }
+
+  // Whatever the order, and whatever else happens in the turn, nothing is done by an unfit pair.
+  claim every task: Task {
+    if @house.done.has(task) and not (old @house).done.has(task) {
+      order is :perform(body, ordered)
+        and ordered == task
+        and body.ability == task.ability
+        and (old @house).knows((old @house).head_on(body), task.fact)
+    }
+  }
+
+  var events = @obey(order)
+  was_teatime = @is_teatime()
+  @turn = match order {
+    :let_in => arrival_turn
+    :show_out => last_turn
+    else => @turn + 1
+  }
+
+  if @is_over() { return events }
+  if @turn % turns_per_tickle == 0 { events.push(@give_in_to_tickle()) }
+  if @is_teatime() and not was_teatime {
+    @done_in_time = @house.done
+    events.push(:inspector_arrived)
+  }
+
+  events
+}
+
+fn Game.obey(edit self, order: Order) -> List<Event> {
+  match order {
+    :perform(body, task) => [@perform(body, task)]
+    :go(body, room) => {
+      if @house.room_of(body) == room { fail Refusal.already_there(@house.pair(body), room) }
+      @walk(body, room)
+    }
+    :sneeze(body) => [@sneeze(body, was_ordered: true)]
+    :sneeze_at(body, target) => {
+      if body == target { fail Refusal.same_person(@house.pair(body)) }
+      approach = @walk(body, @house.room_of(target))
+      approach + [@sneeze(body, was_ordered: true)]
+    }
+    :give(body, item, to) => {
+      if @house.holder(item) != body { fail Refusal.not_holding(@house.pair(body), item) }
+      if body == to { fail Refusal.already_holding(@house.pair(body), item) }
+      approach = @walk(body, @house.room_of(to))
+      approach + [@hand_over(body, item, to)]
+    }
+    :fetch(body, item) => {
+      from = @house.holder(item) else fail Refusal.not_holding(@house.pair(body), item)
+      if body == from { fail Refusal.already_holding(@house.pair(body), item) }
+      approach = @walk(body, @house.room_of(from))
+      approach + [@hand_over(from, item, body)]
+    }
+    :wait => [:waited]
+    :let_in => if @is_teatime() { fail Refusal.inspector_here } else { [] }
+    :show_out => if @is_teatime() { [] } else { fail Refusal.inspector_not_here }
+  }
+}
+
+fn Game.perform(edit self, body: Body, task: Task) -> Event {
+  pair = @house.pair(body)
+  if @house.done.has(task) { fail Refusal.already_done(task) }
+  if task.kind is :request and not @is_teatime() { fail Refusal.inspector_not_here }
+  if @house.attempt(body, task) is some(missing) { fail Refusal.unfit(pair, task, missing) }
+  :performed(pair, task)
+}
+
+// There's nothing to report if the body is in that room already.
+fn Game.walk(edit self, body: Body, room: Room) -> List<Event> {
+  if @house.room_of(body) == room { return [] }
+  @house.walk(body, room)
+  [:walked(@house.pair(body), room)]
+}
+
+fn Game.hand_over(edit self, from: Body, item: Item, to: Body) -> Event {
+  @house.hand_over(item, to)
+  :handed(@house.pair(from), item, @house.pair(to))
+}
+
+fn Game.sneeze(edit self, body: Body, was_ordered: Bool) -> Event {
+  sneezer = @house.pair(body)
+  caught = Body.all.filter(other => @house.is_caught(body, other))
+  was_seen = @is_teatime() and caught.any(other => @house.room_of(other) is :parlour)
+  if was_seen { @sneezes_seen += 1 }
+  @house.sneeze(body)
+  :sneezed(Sneeze {
+    sneezer,
+    room: @house.room_of(body),
+    was_ordered,
+    was_alone: @house.is_alone(body),
+    was_seen,
+    landings: caught.map(other => @house.pair(other)),
+  })
+}
+
+// The tickle travels with the nose, but it takes a hand to hold the handkerchief.
+fn Game.give_in_to_tickle(edit self) -> Event {
+  body = @house.body_under(@tickled)
+  @tickled = Head.all[@rng.below(5)]
+  if @house.holder(:handkerchief) == body { return :stifled(@house.pair(body)) }
+  @sneeze(body, was_ordered: false)
+}

@@ -1,0 +1,79 @@
+// Everyone is in one piece, and Cook's nose tickles.
+fn calm_game(turn: Turn = 0) -> Game {
+  Game { house: Household(), turn, tickled: :cook, rng: random.new(1) }
+}
+
+test "nobody starts with their own head" (seed: Int) {
+  game = Game(seed)
+  expect Body.all.all(body => game.house.head_on(body) != body.owner)
+}
+
+test "sneezing at someone goes to their room first" {
+  var game = calm_game()
+  events = game.play(:sneeze_at(:maud, :pip))
+  expect events is [:walked(_, :cellar), :sneezed(_)]
+  expect game.house.head_on(:pip) == :maud and game.turn == 1
+}
+
+test "a giver goes to the receiver, and a fetcher to the holder" {
+  var game = calm_game()
+  _ = game.play(:give(:pip, :toffee, :cook))
+  expect game.house.holder(:toffee) == :cook and game.house.room_of(:pip) == :kitchen
+  _ = game.play(:fetch(:colonel, :keys))
+  expect game.house.holder(:keys) == :colonel and game.house.room_of(:colonel) == :hall
+}
+
+test "orders that make no sense are refused, and take no time" {
+  var game = calm_game()
+  expect game.play(:go(:cook, :kitchen)) fails :already_there(_, _)
+  expect game.play(:sneeze_at(:cook, :cook)) fails :same_person(_)
+  expect game.play(:give(:cook, :keys, :pip)) fails :not_holding(_, _)
+  expect game.play(:give(:pip, :toffee, :pip)) fails :already_holding(_, _)
+  expect game.play(:fetch(:pip, :toffee)) fails :already_holding(_, _)
+  expect game.play(:fetch(:pip, :teapot)) fails :not_holding(_, _)
+  expect game.play(:perform(:pip, :chimney)) fails :unfit(_, _, _)
+  expect game.play(:perform(:pip, :spectacles)) fails :inspector_not_here
+  expect game.play(:show_out) fails :inspector_not_here
+  expect game.turn == 0
+}
+
+test "the tickled head sneezes when it was forecast to, on whichever body it's on" {
+  var game = calm_game(turn: 3)
+  expect game.orders_until_sneeze() == 1
+  events = game.play(:sneeze_at(:cook, :colonel))
+  expect events is [_, _, :sneezed(second), ..]
+    and second.sneezer == Pair { head: :cook, body: :colonel }
+}
+
+test "the handkerchief stifles a tickle, but not an order" {
+  var game = calm_game(turn: 3)
+  expect game.play(:fetch(:cook, :handkerchief)) is [_, _, :stifled(_)]
+  expect game.house.matched_count() == 5
+  _ = game.play(:sneeze(:cook))
+  expect game.house.matched_count() == 3
+}
+
+test "the Inspector comes after 30 orders, and leaves after 10 more" {
+  var game = calm_game()
+  for turn in 1..=40 {
+    expect game.play(:wait).has(:inspector_arrived) == (turn == 30)
+    expect game.is_over() == (turn == 40)
+  }
+}
+
+test "the Inspector can be let in and shown out early" {
+  var game = calm_game()
+  expect game.play(:let_in) == [:inspector_arrived]
+  expect game.play(:let_in) fails :inspector_here
+  _ = game.play(:perform(:pip, :spectacles))
+  expect game.play(:perform(:pip, :spectacles)) fails :already_done(_)
+  _ = game.play(:show_out)
+  expect game.is_over()
+}
+
+test "the Inspector sees a sneeze only if a head lands in the parlour" {
+  var game = calm_game(turn: 32)
+  sneezer = each(Body.all)
+  _ = game.play(:sneeze(sneezer))
+  expect game.sneezes_seen == if sneezer is :maud | :pip { 1 } else { 0 }
+}
