@@ -1,8 +1,9 @@
-// One afternoon: the orders, the clock, and the sneezes that nobody asked for. It reports what
-// happens as events, and leaves the words to the narrator.
+// One afternoon: the orders, the clock, and the sneezes and habits that nobody asked for. It
+// reports what happens as events, and leaves the words to the narrator.
 import random
 import ./agenda { Task }
 import ./cast { Body, Head, Item, Pair, Room }
+import ./habits
 import ./household { Household, Missing }
 
 pub const arrival_turn = 30
@@ -21,6 +22,14 @@ pub type Order =
   | wait
   | let_in
   | show_out
+
+fn Order.actor(self) -> Body? {
+  match self {
+    :perform(body, _) | :go(body, _) | :sneeze(body) | :sneeze_at(body, _) => body
+    :give(body, _, _) | :fetch(body, _) => body
+    :wait | :let_in | :show_out => none
+  }
+}
 
 pub type Refusal =
   | unfit(Pair, Task, Missing)
@@ -47,6 +56,10 @@ pub type Event =
   | handed(Pair, Item, Pair)
   | sneezed(Sneeze)
   | stifled(Pair)
+  | strayed(Pair, Room)
+  | pilfered(thief: Pair, Item, from: Pair)
+  | restored(butler: Pair, Item, to: Pair)
+  | fidgeted(Pair)
   | waited
   | inspector_arrived
 
@@ -77,6 +90,12 @@ pub fn Game.is_over(self) -> Bool {
 // How many orders it will be until the tickled head sneezes.
 pub fn Game.orders_until_sneeze(self) -> Int { turns_per_tickle - @turn % turns_per_tickle }
 
+// The body that will indulge its habit after the next order, unless that order keeps it busy. The
+// bodies take turns, on every other order, so that a habit never coincides with a tickle.
+pub fn Game.restless(self) -> Body? {
+  if @turn % 2 == 0 { Body.all[@turn / 2 % Body.all.size] } else { none }
+}
+
 // Carries out an order and lets the time pass, or fails with a Refusal.
 pub fn Game.play(edit self, order: Order) -> List<Event> {
   require not @is_over()
@@ -96,6 +115,7 @@ pub fn Game.play(edit self, order: Order) -> List<Event> {
 
   var events = @obey(order)
   was_teatime = @is_teatime()
+  restless = @restless()
   @turn = match order {
     :let_in => arrival_turn
     :show_out => last_turn
@@ -104,6 +124,7 @@ pub fn Game.play(edit self, order: Order) -> List<Event> {
 
   if @is_over() { return events }
   if @turn % turns_per_tickle == 0 { events.push(@give_in_to_tickle()) }
+  if restless is some(body) and order.actor() != body { events.push(@indulge(body, order.actor())) }
   if @is_teatime() and not was_teatime {
     @done_in_time = @house.done
     events.push(:inspector_arrived)
@@ -185,4 +206,23 @@ fn Game.give_in_to_tickle(edit self) -> Event {
   @tickled = Head.all[@rng.below(5)]
   if @house.holder(:handkerchief) == body { return :stifled(@house.pair(body)) }
   @sneeze(body, was_ordered: false)
+}
+
+fn Game.indulge(edit self, body: Body, busy: Body?) -> Event {
+  pair = @house.pair(body)
+  match habits.urge(@house, body, busy) {
+    :stray(room) => {
+      @house.walk(body, room)
+      :strayed(pair, room)
+    }
+    :pilfer(item, from) => {
+      @house.hand_over(item, body)
+      :pilfered(pair, item, @house.pair(from))
+    }
+    :restore(item) => {
+      @house.hand_over(item, item.keeper)
+      :restored(pair, item, @house.pair(item.keeper))
+    }
+    :fidget => :fidgeted(pair)
+  }
 }

@@ -63,7 +63,7 @@ test "the Inspector comes after 30 orders, and leaves after 10 more" {
 
 test "the Inspector can be let in and shown out early" {
   var game = calm_game()
-  expect game.play(:let_in) == [:inspector_arrived]
+  expect game.play(:let_in) is [:fidgeted(_), :inspector_arrived]
   expect game.play(:let_in) fails :inspector_here
   _ = game.play(:perform(:pip, :spectacles))
   expect game.play(:perform(:pip, :spectacles)) fails :already_done(_)
@@ -76,4 +76,41 @@ test "the Inspector sees a sneeze only if a head lands in the parlour" {
   sneezer = each(Body.all)
   _ = game.play(:sneeze(sneezer))
   expect game.sneezes_seen == if sneezer is :maud | :pip { 1 } else { 0 }
+}
+
+test "a restless body follows its habit, unless the order keeps it busy" {
+  var idle = calm_game(turn: 2), busy = calm_game(turn: 2)
+  expect idle.restless() == :colonel
+  _ = idle.play(:wait)
+  expect idle.house.room_of(:colonel) == :hall
+  _ = busy.play(:go(:colonel, :cellar))
+  expect busy.house.room_of(:colonel) == :cellar
+}
+
+test "nothing moves without an event to say so" (seed: Int, orders: List<Order>) {
+  var game = Game(seed)
+  var heads = Map.of(Body.all, body => (body, game.house.head_on(body)))
+  var rooms = Map.of(Body.all, body => (body, body.haunt))
+  var holders = Map.of(Item.all, item => (item, game.house.holder(item)))
+  for order in orders {
+    if game.is_over() { break }
+    events = game.play(order) catch _ { [] }
+    for event in events {
+      match event {
+        :sneezed(sneeze) => for pair in sneeze.landings { heads[pair.body] = pair.head }
+        :walked(pair, room) | :strayed(pair, room) => rooms[pair.body] = room
+        :handed(_, item, to) | :pilfered(to, item, _) | :restored(_, item, to) =>
+          holders[item] = to.body
+        :performed(pair, task) => {
+          rooms[pair.body] = task.room
+          if task is :safe { holders[:teapot] = pair.body }
+        }
+        :stifled(_) | :fidgeted(_) | :waited | :inspector_arrived => {}
+      }
+    }
+
+    expect heads.all((body, head) => game.house.head_on(body) == head)
+    expect rooms.all((body, room) => game.house.room_of(body) == room)
+    expect holders.all((item, holder) => game.house.holder(item) == holder)
+  }
 }
