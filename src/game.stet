@@ -6,9 +6,10 @@ import ./cast { Body, Head, Item, Pair, Room }
 import ./habits
 import ./household { Household, Missing }
 
-pub const arrival_turn = 30
-pub const last_turn = 40
+pub const arrival_turn = 20
+pub const last_turn = 30
 const turns_per_tickle = 4
+const tickle_head_start = 2  // The first tickle is already on its way when play begins.
 
 pub type Turn = Int where 0 <= it <= last_turn
 
@@ -88,7 +89,9 @@ pub fn Game.is_over(self) -> Bool {
 }
 
 // How many orders it will be until the tickled head sneezes.
-pub fn Game.orders_until_sneeze(self) -> Int { turns_per_tickle - @turn % turns_per_tickle }
+pub fn Game.orders_until_sneeze(self) -> Int {
+  turns_per_tickle - (@turn + tickle_head_start) % turns_per_tickle
+}
 
 // The body that will indulge its habit after the next order, unless that order keeps it busy. The
 // bodies take turns, on every other order, so that a habit never coincides with a tickle.
@@ -115,6 +118,7 @@ pub fn Game.play(edit self, order: Order) -> List<Event> {
 
   var events = @obey(order)
   was_teatime = @is_teatime()
+  is_sneeze_due = @orders_until_sneeze() == 1
   restless = @restless()
   @turn = match order {
     :let_in => arrival_turn
@@ -123,7 +127,7 @@ pub fn Game.play(edit self, order: Order) -> List<Event> {
   }
 
   if @is_over() { return events }
-  if @turn % turns_per_tickle == 0 { events.push(@give_in_to_tickle()) }
+  if is_sneeze_due { events.push(@give_in_to_tickle()) }
   if restless is some(body) and order.actor() != body { events.push(@indulge(body, order.actor())) }
   if @is_teatime() and not was_teatime {
     @done_in_time = @house.done

@@ -1,3 +1,6 @@
+import ./advice
+import ./marks
+
 // Everyone is in one piece, and Cook's nose tickles.
 fn calm_game(turn: Turn = 0) -> Game {
   Game { house: Household(), turn, tickled: :cook, rng: random.new(1) }
@@ -38,7 +41,7 @@ test "orders that make no sense are refused, and take no time" {
 }
 
 test "the tickled head sneezes when it was forecast to, on whichever body it's on" {
-  var game = calm_game(turn: 3)
+  var game = calm_game(turn: 1)
   expect game.orders_until_sneeze() == 1
   events = game.play(:sneeze_at(:cook, :colonel))
   expect events is [_, _, :sneezed(second), ..]
@@ -46,18 +49,18 @@ test "the tickled head sneezes when it was forecast to, on whichever body it's o
 }
 
 test "the handkerchief stifles a tickle, but not an order" {
-  var game = calm_game(turn: 3)
+  var game = calm_game(turn: 1)
   expect game.play(:fetch(:cook, :handkerchief)) is [_, _, :stifled(_)]
   expect game.house.matched_count() == 5
   _ = game.play(:sneeze(:cook))
   expect game.house.matched_count() == 3
 }
 
-test "the Inspector comes after 30 orders, and leaves after 10 more" {
+test "the Inspector comes after 20 orders, and leaves after 10 more" {
   var game = calm_game()
-  for turn in 1..=40 {
-    expect game.play(:wait).has(:inspector_arrived) == (turn == 30)
-    expect game.is_over() == (turn == 40)
+  for turn in 1..=30 {
+    expect game.play(:wait).has(:inspector_arrived) == (turn == 20)
+    expect game.is_over() == (turn == 30)
   }
 }
 
@@ -72,7 +75,7 @@ test "the Inspector can be let in and shown out early" {
 }
 
 test "the Inspector sees a sneeze only if a head lands in the parlour" {
-  var game = calm_game(turn: 32)
+  var game = calm_game(turn: 22)
   sneezer = each(Body.all)
   _ = game.play(:sneeze(sneezer))
   expect game.sneezes_seen == if sneezer is :maud | :pip { 1 } else { 0 }
@@ -113,4 +116,44 @@ test "nothing moves without an event to say so" (seed: Int, orders: List<Order>)
     expect rooms.all((body, room) => game.house.room_of(body) == room)
     expect holders.all((item, holder) => game.house.holder(item) == holder)
   }
+}
+
+test "following the advice passes, after every opening shuffle and every run of tickles" {
+  set_time_limit(120s)
+  var openings = List<Household>()
+  for seed in 0..2000 { openings.push_unique(Game(seed).house) }
+
+  // There are 44 ways to give five people the wrong heads. The two that put every head two places
+  // from home can only be reached through another, and the opening sneezes stop there.
+  expect openings.size == 42
+
+  // Each round plays up to the next tickle. Games that have come to the same state are merged.
+  var games = openings.map(house => Game { ..calm_game(), house })
+  while not games.is_empty() {
+    var next = Map<Text, Game>()
+    for start in games {
+      for tickled in Head.all {
+        var game = Game { ..start, tickled }, has_sneezed = false
+        while not has_sneezed and not game.is_over() {
+          has_sneezed = game.orders_until_sneeze() == 1
+          _ = game.play(advice.advise(game).order)
+        }
+
+        if game.is_over() {
+          expect marks.total(game) >= 60
+        } else {
+          next[game.fingerprint()] = game
+        }
+      }
+    }
+
+    games = next.values()
+  }
+}
+
+fn Game.fingerprint(self) -> Text {
+  people = Body.all.map(body => (@house.head_on(body), @house.room_of(body), @house.pockets(body)))
+  listeners = Head.all.filter(head => @house.knows(head, :combination))
+  progress = Task.all.map(task => (@house.done.has(task), @done_in_time.has(task)))
+  "{@turn} {@sneezes_seen} {people} {listeners} {progress}"
 }

@@ -1,0 +1,62 @@
+// A sensible next order, for a player who is stuck. It looks only one step ahead, so a player who
+// plans for the tickle and the habits can do better.
+import ./agenda { Task, prerequisite }
+import ./cast { Body, Head, Pair, Room }
+import ./game { Game, Order }
+import ./household { Household }
+
+pub type Aim = task(Task, Pair) | reunion(Head) | stifling | nothing_left
+pub data Advice { aim: Aim, order: Order }
+
+pub fn advise(game: Game) -> Advice {
+  house = game.house
+  tickled = house.body_under(game.tickled)
+  if game.is_teatime()
+      and game.orders_until_sneeze() == 1
+      and house.holder(:handkerchief) != tickled {
+    return Advice { aim: :stifling, order: :fetch(tickled, :handkerchief) }
+  }
+
+  open = Task.all.filter_map(task => pair_for(game, task).map(pair => (task, pair)))
+  nearest = open.min_by(((_, pair)) => house.head_on(pair.body) != pair.head)
+  if nearest is some((task, pair)) {
+    return Advice { aim: :task(task, pair), order: step_toward(house, task, pair) }
+  }
+
+  if Body.all.first_where(body => not house.pair(body).is_matched()) is some(body) {
+    return Advice { aim: :reunion(body.owner), order: step_to_join(house, body.owner, body) }
+  }
+
+  Advice { aim: :nothing_left, order: if game.is_teatime() { :show_out } else { :let_in } }
+}
+
+// The pair that could do a task, or none if it's done or has to wait for something else.
+fn pair_for(game: Game, task: Task) -> Pair? {
+  house = game.house
+  if house.done.has(task) or (task.kind is :request and not game.is_teatime()) { return none }
+  if prerequisite(task) is some(first) and not house.done.has(first) { return none }
+  if task.tool is some(tool) and house.holder(tool) is none { return none }
+  body = try Body.all.first_where(each => each.ability == task.ability)
+  if house.knows(house.head_on(body), task.fact) { return house.pair(body) }
+  Pair { head: try Head.all.first_where(head => house.knows(head, task.fact)), body }
+}
+
+fn step_toward(house: Household, task: Task, pair: Pair) -> Order {
+  if house.pair(pair.body) != pair { return step_to_join(house, pair.head, pair.body) }
+  if task.tool is some(tool) and house.holder(tool) != pair.body { return :fetch(pair.body, tool) }
+  :perform(pair.body, task)
+}
+
+// A sneeze that lands the head on the body, or else a retreat from the crowd that's in the way.
+fn step_to_join(house: Household, head: Head, body: Body) -> Order {
+  carrier = house.body_under(head)
+  for (sneezer, target) in [(carrier, body), (body, carrier)] {
+    var trial = copy house
+    trial.walk(sneezer, house.room_of(target))
+    trial.sneeze(sneezer)
+    if trial.head_on(body) == head { return :sneeze_at(sneezer, target) }
+  }
+
+  empty = Room.all.first_where(room => Body.all.all(each => house.room_of(each) != room))
+  :go(body, empty else panic("five bodies with a crowd among them leave one of five rooms empty"))
+}
