@@ -1,0 +1,129 @@
+// Turns a line into a command. It knows nothing of the game, so names are left as they were said.
+import ./agenda { Task }
+import ./cast { Head, Item, Room }
+import ./vocabulary { Half, Verb }
+
+// A member of the household, and the half of them that's meant, if the player said.
+pub data Name { member: Head, half: Half? = none }
+
+pub type Action = perform(Task) | go(Room) | sneeze | give(Item) | fetch(Item)
+
+// An order that may not yet say who is meant. Only a sneeze or a gift has a target.
+pub data Draft { action: Action, actor: Name? = none, target: Name? = none }
+
+pub type Command =
+  | order(Draft)
+  | ask(Name)
+  | examine(Name)
+  | explain(Task)
+  | half(Half)
+  | name(Name)
+  | bare(Verb)  // A verb by itself, or without all that it needs.
+
+// A line is refused whole, since a guess at it could cost the player a turn.
+pub type Puzzle = unknown_word(Text) | muddled
+
+type Parts {
+  verbs: List<Verb> = [],
+  names: List<Name> = [],
+  tasks: List<Task> = [],
+  rooms: List<Room> = [],
+  items: List<Item> = [],
+  loose_half: Half? = none,
+  is_addressed: Bool = false,  // A name comes before the last verb.
+}
+
+fn take_apart(line: Str) -> Parts {
+  var parts = Parts {}, is_after_name = false
+  spellings = vocabulary.spellings(line).filter(spelling => spelling != "s")
+  for at, spelling in spellings {
+    word = vocabulary.meaning(spelling) else fail Puzzle.unknown_word(spelling)
+    following = spellings.get(at + 1)
+    if spelling == "aunt" and (following == "maud" or following == "mauds") { continue }
+    match word {
+      :member(member) => parts.names.push(Name { member, half: parts.loose_half.take() })
+      :half(half) if is_after_name and following != "of" =>
+        parts.names[parts.names.size - 1].half = half
+      :half(half) => {
+        if parts.loose_half is not none { fail Puzzle.muddled }
+        parts.loose_half = half
+      }
+      :verb(verb) => {
+        parts.verbs.push_unique(verb)
+        parts.is_addressed = not parts.names.is_empty()
+      }
+      :task(task) => parts.tasks.push_unique(task)
+      :room(room) => parts.rooms.push_unique(room)
+      :item(item) => parts.items.push_unique(item)
+      :filler => {}
+    }
+
+    is_after_name = word is :member(_)
+  }
+
+  // "Ask Cook to bake" is an order, and "ask Cook about the cake" is a question.
+  is_polite_order = parts.verbs.size > 1
+    or (not parts.tasks.is_empty() and not spellings.has("about") and spellings.first() == "ask")
+  if is_polite_order { parts.verbs.retain(verb => verb is not :ask) }
+  parts
+}
+
+pub fn parse(line: Str) -> Command {
+  parts = take_apart(line)
+  if parts.verbs.size > 1 or parts.tasks.size > 1 or parts.rooms.size > 1 or parts.items.size > 1 {
+    fail Puzzle.muddled
+  }
+
+  verb = parts.verbs.first()
+  has_thing = parts.tasks.size + parts.rooms.size + parts.items.size > 0
+  if parts.loose_half is some(half) {
+    if verb is not none or has_thing or not parts.names.is_empty() { fail Puzzle.muddled }
+    return :half(half)
+  }
+
+  if parts.draft(verb) is some(draft) { return :order(draft) }
+  match (verb, parts.names[..], parts.tasks.first()) {
+    (some(:ask), [name], _) => :ask(name)
+    (some(:look), [name], _) => :examine(name)
+    (some(:look | :ask), [], some(task)) => :explain(task)
+    (some(:quit | :ready | :goodbye), _, _) if has_thing or not parts.names.is_empty() =>
+      fail Puzzle.muddled
+    (some(bare), _, _) => :bare(bare)
+    (none, [name], _) if not has_thing => :name(name)
+    else => fail Puzzle.muddled
+  }
+}
+
+fn Parts.draft(self, verb: Verb?) -> Draft? {
+  if @tasks.first() is some(task) {
+    // These verbs can be part of a task, as in "fetch the deeds".
+    is_task = verb is none | some(:go | :fetch | :give)
+    return if is_task { @solo(:perform(task)) } else { none }
+  }
+
+  match verb {
+    none | some(:go) => @solo(:go(try @rooms.first()))
+    some(:sneeze) => @duet(:sneeze)
+    some(:give) => {
+      gift = try @duet(:give(try @items.first()))
+      if gift.target is none { none } else { gift }
+    }
+    // A thing is only in one place, so it doesn't matter whom it's said to be taken from.
+    some(:fetch) => Draft { ..try @duet(:fetch(try @items.first())), target: none }
+    else => none
+  }
+}
+
+fn Parts.solo(self, action: Action) -> Draft? {
+  if @names.size > 1 { none } else { Draft { action, actor: @names.first() } }
+}
+
+fn Parts.duet(self, action: Action) -> Draft? {
+  match @names[..] {
+    [] => Draft { action }
+    [actor] if @is_addressed => Draft { action, actor }
+    [target] => Draft { action, target }
+    [actor, target] => Draft { action, actor, target }
+    else => none
+  }
+}

@@ -1,0 +1,57 @@
+const cook = Name { member: :cook }
+const maud = Name { member: :maud }
+const cooks_head = Name { member: :cook, half: :head }
+const mauds_body = Name { member: :maud, half: :body }
+
+test "a task can be ordered in many ways" {
+  line = each(
+    "Cook's head, bake the cake!",
+    "cook h cake",
+    "COOK’S HEAD: go and bake a seed cake, please",
+    "tell the head of cook to make the cake",
+    "ask cooks head to bake",
+  )
+  expect parse(line) == :order(Draft { action: :perform(:cake), actor: cooks_head })
+}
+
+test "each name keeps its own half" {
+  expect parse(each("cook, sneeze at Aunt Maud's body", "swap cook with the body of aunt maud"))
+    == :order(Draft { action: :sneeze, actor: cook, target: mauds_body })
+}
+
+test "a lone name is the actor before the verb, and the target after it" {
+  expect parse("ask cook to sneeze") == :order(Draft { action: :sneeze, actor: cook })
+  expect parse("sneeze at cook") == :order(Draft { action: :sneeze, target: cook })
+  expect parse("give maud the hanky")
+    == :order(Draft { action: :give(:handkerchief), target: maud })
+  expect parse("take the keys from maud") == :order(Draft { action: :fetch(:keys) })
+  expect parse("send maud to the hall") == :order(Draft { action: :go(:hall), actor: maud })
+}
+
+test "questions aren't taken for orders" {
+  expect parse(each("ask cook about the cake", "what does cook know?", "does cook know the cake"))
+    == :ask(cook)
+  expect parse("look at the safe") == :explain(:safe)
+  expect parse("who is cook") == :examine(cook)
+  expect parse("cook, teach maud to bake") == :bare(:teach)
+}
+
+test "answers" {
+  expect parse(each("head", "her head, please", "1")) == :half(:head)
+  expect parse(each("b", "The body.", "2")) == :half(:body)
+  expect parse("Aunt Maud's body") == :name(mauds_body)
+}
+
+test "an order with a part left out isn't an order" {
+  expect parse("cook, go") == :bare(:go)
+  expect parse("cook, give the keys") == :bare(:give)
+}
+
+test "a line that isn't wholly understood is refused" {
+  expect parse("cook, sneeze at the colnel") fails :unknown_word("colnel")
+  expect parse("pip, exit the kitchen") fails :muddled
+  expect parse("cook, never sneeze") fails :unknown_word("never")
+  expect parse(
+    each("cook, bake the parrot", "head body", "cook and pip, bake", "the")
+  ) fails :muddled
+}

@@ -1,0 +1,109 @@
+// The words that the narrator understands.
+import unicode
+import ./agenda { Task }
+import ./cast { Head, Item, Room }
+
+pub table Verb | words: Str {
+  go           | "go walk run move send"
+  sneeze       | "sneeze sniff swap atishoo achoo"
+  give         | "give hand pass lend"
+  fetch        | "fetch take get borrow"
+  wait         | "wait z"
+  ready        | "ready"
+  goodbye      | "goodbye"
+  ask          | "ask talk know knows"
+  teach        | "teach explain"
+  look         | "look l who examine x inventory i pockets status"
+  list         | "list tasks chores todo time score"
+  hint         | "hint"
+  help         | "help"
+  bless        | "bless gesundheit"
+  quit         | "quit q exit"
+}
+
+pub table Half | words: Str {
+  head         | "head h 1"
+  body         | "body b 2"
+}
+
+pub type Word =
+  | verb(Verb)
+  | member(Head)
+  | half(Half)
+  | task(Task)
+  | room(Room)
+  | item(Item)
+  | filler
+
+table member_words(head: Head) -> Str {
+  :maud    => "maud mauds aunt auntie"
+  :colonel => "colonel colonels col"
+  :grimble => "grimble grimbles butler"
+  :cook    => "cook cooks"
+  :pip     => "pip pips boy"
+}
+
+table task_words(task: Task) -> Str {
+  :chimney    => "chimney flue unblock sweep climb"
+  :range      => "range stove oven fire light"
+  :cake       => "cake seed bake"
+  :parrot     => "parrot bird silence hush"
+  :safe       => "safe crack"
+  :still      => "still gin hide"
+  :tea        => "tea pour"
+  :armchair   => "armchair chair free"
+  :deeds      => "deeds produce"
+  :crumpets   => "crumpets crumpet toast"
+  :spectacles => "spectacles glasses ferret rescue"
+}
+
+table item_words(item: Item) -> Str {
+  :handkerchief => "handkerchief hanky hankie"
+  :matches      => "matches match"
+  :keys         => "keys key"
+  :toffee       => "toffee"
+  :teapot       => "teapot pot silver"
+}
+
+const filler = """
+  a about an and at does down from have heads her his in into is make of on open pepper please tell
+  the to up what with you
+  """
+
+fn synonyms() -> List<(Word, Text)> {
+  var all: List<(Word, Text)> = [(:filler, filler)]
+  for verb in Verb.all { all.push((:verb(verb), verb.words)) }
+  for head in Head.all { all.push((:member(head), member_words(head))) }
+  for half in Half.all { all.push((:half(half), half.words)) }
+  for task in Task.all { all.push((:task(task), task_words(task))) }
+  for room in Room.all { all.push((:room(room), room.name)) }
+  for item in Item.all { all.push((:item(item), item_words(item))) }
+  all
+}
+
+fn make_dictionary() -> Map<Text, Word> {
+  var meanings = Map<Text, Word>()
+  for (word, spellings) in synonyms() {
+    for spelling in spellings.words() { meanings[spelling] = word }
+  }
+
+  meanings
+}
+
+const dictionary = make_dictionary()
+
+pub fn meaning(spelling: Str) -> Word? { dictionary.get(spelling) }
+
+// Anything but a letter or a digit parts two words, so "Cook's" is "cook" and "s".
+pub fn spellings(line: Str) -> List<Text> {
+  var plain = ""
+  for char in unicode.lower(line).chars {
+    plain.push_char(if unicode.is_letter(char) or char.is_digit() { char } else { ' ' })
+  }
+
+  plain.words().map(word => copy word)
+}
+
+test "no spelling has two meanings" {
+  expect dictionary.size == synonyms().sum(((_, all)) => all.words().count())
+}
