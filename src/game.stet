@@ -38,6 +38,7 @@ pub type Refusal =
   | already_there(Pair, Room)
   | already_holding(Pair, Item)
   | not_holding(Pair, Item)
+  | locked_away(Item)
   | same_person(Pair)
   | inspector_not_here
   | inspector_here
@@ -157,7 +158,7 @@ fn Game.obey(edit self, order: Order) -> List<Event> {
       approach + [@hand_over(body, item, to)]
     }
     :fetch(body, item) => {
-      from = @house.holder(item) else fail Refusal.not_holding(@house.pair(body), item)
+      from = @house.holder(item) else fail Refusal.locked_away(item)
       if body == from { fail Refusal.already_holding(@house.pair(body), item) }
       approach = @walk(body, @house.room_of(from))
       approach + [@hand_over(from, item, body)]

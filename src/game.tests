@@ -33,7 +33,7 @@ test "orders that make no sense are refused, and take no time" {
   expect game.play(:give(:cook, :keys, :pip)) fails :not_holding(_, _)
   expect game.play(:give(:pip, :toffee, :pip)) fails :already_holding(_, _)
   expect game.play(:fetch(:pip, :toffee)) fails :already_holding(_, _)
-  expect game.play(:fetch(:pip, :teapot)) fails :not_holding(_, _)
+  expect game.play(:fetch(:pip, :teapot)) fails :locked_away(:teapot)
   expect game.play(:perform(:pip, :chimney)) fails :unfit(_, _, _)
   expect game.play(:perform(:pip, :spectacles)) fails :inspector_not_here
   expect game.play(:show_out) fails :inspector_not_here
