@@ -1,0 +1,74 @@
+// The Inspector's report, which ends the game.
+import ./agenda { Kind, Task }
+import ./cast { Body }
+import ./game { Game }
+import ./marks { Verdict }
+import ./page { Page }
+
+pub fn write(edit page: Page, game: Game) {
+  page.say("The Inspector brushes the pepper from his hat, and reads out his report.")
+  page.gap()
+  for task in Task.all {
+    if not game.house.done.has(task) { page.quote("Item", complaint(task)) }
+  }
+
+  for body in Body.all {
+    pair = game.house.pair(body)
+    if not pair.is_matched() {
+      page.quote("Item", "Met {pair.head.title}, who {oddity(body)}.")
+    }
+  }
+
+  page.gap()
+  total = marks.total(game)
+  for (label, amount) in [
+    ("Chores", subtotal(game, :chore)),
+    ("Hospitality", subtotal(game, :request)),
+    ("Heads, correctly worn", marks.per_head * game.house.matched_count()),
+    ("Sneezes, witnessed", -marks.per_sneeze_seen * game.sneezes_seen),
+    ("TOTAL, out of 100", total),
+  ] {
+    page.row("{label.pad_end(28, '.')}{"{amount}".pad_start(4)}")
+  }
+
+  page.gap()
+  page.say(ending(marks.verdict(total)))
+}
+
+fn subtotal(game: Game, kind: Kind) -> Int {
+  Task.all.filter(task => task.kind == kind).sum(task => marks.for_task(game, task))
+}
+
+table complaint(task: Task) -> Str {
+  :chimney    => "Chimney blocked. Smelt of lavender and the Church of England."
+  :range      => "Range cold. Cat in it."
+  :cake       => "No cake. Was shown where it would have been."
+  :parrot     => "Was called a jumped-up drain-sniffer, from above."
+  :safe       => "Told that there is silver. Have been told that before."
+  :still      => "Cellar went \"bloop\". Was assured that it was the damp."
+  :tea        => "Came to tea. Did not get any."
+  :armchair   => "Conducted the inspection from inside a chair."
+  :deeds      => "No evidence that any of these people live here."
+  :crumpets   => "Mentioned crumpets four times."
+  :spectacles => "Ferret has my spectacles. Hope this is my notebook."
+}
+
+table oddity(body: Body) -> Str {
+  :maud    => "was wearing a bustle and, by the end, my watch"
+  :colonel => "has a fifty-inch chest and could not account for the medals"
+  :grimble => "is six foot nine and kept taking my coat"
+  :cook    => "shook my hand and then kneaded it"
+  :pip     => "is four feet high and has a frog in one sock"
+}
+
+fn ending(verdict: Verdict) -> Text {
+  match verdict {
+    :condemned => "CONDEMNED. The house may stand, but the household is to be pulled down."
+    :failed => "FAILED. He will be back on Thursday, with a colleague and a net."
+    :passed => "PASSED. \"I have seen worse,\" he says, \"though not all in one family.\""
+    :commended =>
+      "COMMENDED. There will be a small brass plaque. Aunt Maud's body has already " + "stolen it."
+    :perfect => "A MODEL HOUSEHOLD. On the doorstep he turns to say so, stoops to pat the ferret, "
+      + "and sneezes. The ferret has since done very well at the Ministry."
+  }
+}

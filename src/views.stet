@@ -1,0 +1,100 @@
+// What the player can look at. None of it takes any time.
+import ./agenda { Task }
+import ./cast { Body, Fact, Head }
+import ./game { Game, arrival_turn, last_turn }
+import ./household { Household }
+import ./page { Page, body_name, capitalized, head_name, listed, short_name }
+import ./scenes
+
+// Play begins at three o'clock, and the Inspector comes at four.
+fn clock(game: Game) -> Text {
+  minutes = game.turn * 60 / arrival_turn
+  time = "{3 + minutes / 60}:{(minutes % 60).zero_pad(2)}"
+  if game.is_teatime() {
+    "{time}, and {(last_turn - game.turn).with_noun("order", "orders")} until he leaves"
+  } else {
+    "{time}, and {(arrival_turn - game.turn).with_noun("order", "orders")} until tea"
+  }
+}
+
+fn columns(head: Str, body: Str, room: Str, pockets: Str) -> Text {
+  "{head.pad_end(9)}{body.pad_end(18)}{room.pad_end(9)}{pockets}"
+}
+
+pub fn board(edit page: Page, game: Game) {
+  house = game.house
+  page.row(columns("HEAD", "BODY", "ROOM", "POCKETS"))
+  for body in Body.all {
+    page.row(
+      columns(
+        short_name(house.head_on(body)),
+        "{short_name(body.owner)} ({body.ability.name})",
+        house.room_of(body).name,
+        house.pockets(body).map(item => item.name).join(", "),
+      )
+    )
+  }
+
+  page.say("{clock(game)}. {forecast(game)}")
+}
+
+// Nothing is forecast for the last turn, since the game ends before it could happen.
+fn forecast(game: Game) -> Text {
+  var warnings = ""
+  wait = game.orders_until_sneeze()
+  if game.turn + wait < last_turn {
+    when = if wait == 1 { "after the NEXT order" } else { "in {wait} orders" }
+    warnings.add("{capitalized(head_name(game.tickled))} will sneeze {when}. ")
+  }
+
+  if game.turn + 1 < last_turn and game.restless() is some(body) {
+    warnings.add("{capitalized(body_name(body))} is restless.")
+  }
+
+  warnings
+}
+
+pub fn task_list(edit page: Page, game: Game) {
+  for task in Task.all {
+    if task.kind is :request and not game.is_teatime() { continue }
+    tick = if game.house.done.has(task) { "x" } else { " " }
+    tool = if task.tool is some(item) { ", with the {item.name}" } else { "" }
+    page.row("[{tick}] {scenes.errand(task).pad_end(22)} head: knows {task.fact.topic}")
+    if not game.house.done.has(task) {
+      page.row("    {"({task.room.name})".pad_end(22)} body: {task.ability.name}{tool}")
+    }
+  }
+}
+
+pub fn explain(edit page: Page, game: Game, task: Task) {
+  page.say(
+    if game.house.done.has(task) {
+      "That has been seen to, and is best not looked at closely."
+    } else if task.kind is :request and not game.is_teatime() {
+      "Nothing is wrong with that. Yet."
+    } else {
+      "{scenes.trouble(task)} It takes {task.ability.need}, and a head that knows {task.fact.topic}."
+    }
+  )
+}
+
+pub fn knowledge(edit page: Page, house: Household, head: Head) {
+  topics = Fact.all.filter(fact => house.knows(head, fact)).map(fact => copy fact.topic)
+  page.say("{head_name(head)} knows {listed(topics)}.")
+}
+
+table habit(body: Body) -> Str {
+  :maud    => "picks the pocket of anyone in the room"
+  :colonel => "patrols to the next room: parlour, study, hall, kitchen, cellar"
+  :grimble => "returns a borrowed thing to its proper pocket"
+  :cook    => "goes back to the kitchen"
+  :pip     => "runs to whoever was just given an order"
+}
+
+pub fn physique(edit page: Page, house: Household, body: Body) {
+  pockets = house.pockets(body).map(item => "the {item.name}")
+  page.say(
+    "{body_name(body)} has {body.ability.need}, and {listed(pockets)} in its pockets. When it's "
+      + "restless, it {habit(body)}."
+  )
+}
