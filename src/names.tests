@@ -1,0 +1,38 @@
+import ./parser
+
+fn drafted(line: Str) -> Draft {
+  :order(draft) = parser.parse(line) else panic("that isn't an order")
+  draft
+}
+
+// Cook and Pip have each other's heads.
+fn swapped() -> Household {
+  var house = Household()
+  house.sneeze(:cook)
+  house
+}
+
+test "a name is clear when its halves are together, or the half is given" {
+  expect resolve(swapped(), drafted("maud, go to the hall")) == :go(:maud, :hall)
+  expect resolve(swapped(), drafted("cook's head, sneeze")) == :sneeze(:pip)
+  expect resolve(swapped(), drafted("cook's body, sneeze")) == :sneeze(:cook)
+}
+
+test "two unclear names are asked about in turn" {
+  house = swapped()
+  draft = drafted("cook, give the toffee to pip")
+  expect resolve(house, draft) fails :which_half(:cook)
+  clearer = with_half(house, draft, :head)
+  expect resolve(house, clearer) fails :which_half(:pip)
+  expect resolve(house, with_half(house, clearer, :head)) == :give(:pip, :toffee, :cook)
+}
+
+test "an answer about the target leaves the actor alone" {
+  draft = with_half(swapped(), drafted("pip's head, sneeze at cook"), :head)
+  expect resolve(swapped(), draft) == :sneeze_at(:cook, :pip)
+}
+
+test "an order needs an actor, unless only one could give the thing" {
+  expect resolve(swapped(), drafted("bake the cake")) fails :who
+  expect resolve(swapped(), drafted("give the keys to maud")) == :give(:grimble, :keys, :maud)
+}
