@@ -21,6 +21,11 @@ pub fn Page.quote(edit self, speaker: Str, words: Str) {
 // A row of a table, which keeps its spacing.
 pub fn Page.row(edit self, row: Str) { @lines.push("  {row.trim_end()}") }
 
+// Text that's laid out already.
+pub fn Page.paste(edit self, text: Str) {
+  for line in text.lines() { @lines.push(line) }
+}
+
 pub fn Page.gap(edit self) {
   if @lines.last() is some(last) and not last.is_empty() { @lines.push("") }
 }

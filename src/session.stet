@@ -1,0 +1,139 @@
+// The conversation with the player: a line goes in, and a page comes out.
+import ./cast { Head }
+import ./game { Game, Order }
+import ./names { Question }
+import ./narrator
+import ./page { Page, body_name, head_name }
+import ./parser { Draft, Puzzle }
+import ./report
+import ./views
+import ./vocabulary { Verb }
+
+const prologue: Str = embed "prologue.txt"
+const help: Str = embed "help.txt"
+
+pub type Session {
+  game: Game,
+  pending: (Draft, Question)? = none,  // An order that's waiting for the player's answer.
+  has_quit: Bool = false,
+}
+
+pub fn Session.new(seed: Int) -> Session { Session { game: Game(seed) } }
+pub fn Session.is_over(self) -> Bool { @has_quit or @game.is_over() }
+
+pub fn Session.opening(self) -> Page {
+  var page = Page()
+  page.paste(prologue)
+  page.gap()
+  views.task_list(edit page, @game)
+  page.gap()
+  views.board(edit page, @game)
+  page
+}
+
+pub fn Session.reply(edit self, line: Str) -> Page {
+  require not @is_over()
+
+  var page = Page()
+  if line.is_blank() { return page }
+  command = parser.parse(line) catch puzzle {
+    page.say(apology(puzzle))
+    return page
+  }
+
+  // Any command but an answer drops the question, so that a later name can't set off an old order.
+  match (command, @pending.take()) {
+    (:order(draft), _) => @consider(edit page, draft)
+    (:name(actor), some((draft, :who))) => @consider(edit page, Draft { ..draft, actor })
+    (:half(half), some((draft, :which_half(_)))) =>
+      @consider(edit page, names.with_half(@game.house, draft, half))
+    (:name(name), some((draft, :which_half(member)))) if name.member == member => {
+      answered = name.half.map(half => names.with_half(@game.house, draft, half))
+      @consider(edit page, answered else draft)
+    }
+    (:half(_), some((draft, :who))) => @consider(edit page, draft)
+    (:half(_), none) => page.say("Whose? There are five of those about.")
+    (:name(name) | :examine(name), _) => {
+      if name.half != :body { views.knowledge(edit page, @game.house, name.member) }
+      if name.half != :head { views.physique(edit page, @game.house, name.member.own_body) }
+    }
+    (:ask(name), _) if name.half == :body =>
+      page.say("{body_name(name.member.own_body)} shrugs. Only heads know things.")
+    (:ask(name), _) => views.knowledge(edit page, @game.house, name.member)
+    (:explain(task), _) => views.explain(edit page, @game, task)
+    (:bare(verb), _) => @answer_verb(edit page, verb)
+  }
+
+  page
+}
+
+fn apology(puzzle: Puzzle) -> Text {
+  match puzzle {
+    :unknown_word(word) =>
+      "The word \"{word.first_bytes(40)}\" is not used in this house. Try HELP."
+    :muddled => "Five heads look blank. One plain order at a time, please, or try HELP."
+  }
+}
+
+fn Session.answer_verb(edit self, edit page: Page, verb: Verb) {
+  match verb {
+    :wait => @play(edit page, :wait)
+    :ready => @play(edit page, :let_in)
+    :goodbye => @play(edit page, :show_out)
+    :look => views.board(edit page, @game)
+    :list => views.task_list(edit page, @game)
+    :ask => for head in Head.all { views.knowledge(edit page, @game.house, head) }
+    :help | :hint => page.paste(help)
+    :go => page.say("Say who and where, as in: PIP'S BODY, GO TO THE CELLAR.")
+    :sneeze => page.say("Say who, and at whom, as in: COOK'S HEAD, SNEEZE AT PIP'S BODY.")
+    :give => page.say("Say what, and to whom, as in: GIVE THE KEYS TO COOK'S BODY.")
+    :fetch => page.say("Say who and what, as in: COOK'S BODY, FETCH THE MATCHES.")
+    :teach =>
+      page.say("Nobody here has listened to anybody since 1887. You will have to move the head.")
+    :bless => page.say("\"Thank you,\" say five heads. The wrong five bodies bow.")
+    :quit => {
+      @has_quit = true
+      page.say("You slip out by the scullery, holding your nose and, to be safe, your ears.")
+    }
+  }
+}
+
+// Plays the order if it's clear who is meant, and otherwise asks.
+fn Session.consider(edit self, edit page: Page, draft: Draft) {
+  order = names.resolve(@game.house, draft) catch question {
+    @pending = (draft, question)
+    @ask(edit page, question)
+    return
+  }
+
+  @play(edit page, order)
+}
+
+fn Session.ask(self, edit page: Page, question: Question) {
+  match question {
+    :who => page.say("Who is to do that?")
+    :which_half(member) => {
+      house = @game.house
+      (carrier, own) = (house.body_under(member), member.own_body)
+      page.say("Which half of {member.title} do you mean?")
+      page.row("1. The HEAD, on {body_name(carrier)}, in the {house.room_of(carrier).name}")
+      page.row(
+        "2. The BODY, under {head_name(house.head_on(own))}, in the {house.room_of(own).name}"
+      )
+    }
+  }
+}
+
+fn Session.play(edit self, edit page: Page, order: Order) {
+  events = @game.play(order) catch refusal {
+    narrator.refuse(edit page, refusal)
+    return
+  }
+
+  for event in events {
+    narrator.tell(edit page, event)
+    if event is not :walked(_, _) { page.gap() }
+  }
+
+  if @game.is_over() { report.write(edit page, @game) } else { views.board(edit page, @game) }
+}
