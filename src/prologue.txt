@@ -9,9 +9,4 @@ young Pip have one head each, and that is the most that can be said for it.
 Heads keep what they know. Bodies keep their talents, pockets and habits.
 
 You have a cold, and can't smell a thing. That puts you in charge. Get the
-chores done, and then get everyone back under the right head. You might begin:
-
-  MAUD'S HEAD, SNEEZE AT PIP'S BODY
-  MAUD'S HEAD, UNBLOCK THE CHIMNEY
-
-Type ASK to hear who knows what, and HELP for the rest.
+chores done, and then get everyone back under the right head.

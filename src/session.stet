@@ -1,6 +1,7 @@
 // The conversation with the player: a line goes in, and a page comes out.
 import ./cast { Head }
 import ./game { Game, Order }
+import ./hints
 import ./names { Question }
 import ./narrator
 import ./page { Page, body_name, head_name }
@@ -28,6 +29,9 @@ pub fn Session.opening(self) -> Page {
   views.task_list(edit page, @game)
   page.gap()
   views.board(edit page, @game)
+  page.gap()
+  page.say("Type ASK to hear who knows what, HINT if you're stuck, and HELP for the rest.")
+  hints.give(edit page, @game)
   page
 }
 
@@ -83,7 +87,8 @@ fn Session.answer_verb(edit self, edit page: Page, verb: Verb) {
     :look => views.board(edit page, @game)
     :list => views.task_list(edit page, @game)
     :ask => for head in Head.all { views.knowledge(edit page, @game.house, head) }
-    :help | :hint => page.paste(help)
+    :hint => hints.give(edit page, @game)
+    :help => page.paste(help)
     :go => page.say("Say who and where, as in: PIP'S BODY, GO TO THE CELLAR.")
     :sneeze => page.say("Say who, and at whom, as in: COOK'S HEAD, SNEEZE AT PIP'S BODY.")
     :give => page.say("Say what, and to whom, as in: GIVE THE KEYS TO COOK'S BODY.")

@@ -69,3 +69,13 @@ test "any text gets a reply that's safe to print" (line: Text) {
   var session = Session(1)
   expect not session.hear(line).char_list().any(char => char.is_unsafe_to_print())
 }
+
+test "typing what the hints say plays a whole game" {
+  var session = Session(1), last_reply = ""
+  while not session.is_over() {
+    suggestion = session.reply("hint").lines.last() else panic("a hint isn't empty")
+    last_reply = session.hear(suggestion)
+  }
+
+  expect last_reply.contains("A MODEL HOUSEHOLD")
+}

@@ -1,0 +1,39 @@
+// Puts advice into words.
+import ./advice
+import ./cast { Body }
+import ./game { Game, Order }
+import ./household { Household }
+import ./page { Page, body_name, head_name }
+import ./scenes
+
+pub fn give(edit page: Page, game: Game) {
+  next = advice.advise(game)
+  page.say(match next.aim {
+    :task(task, pair) =>
+      "To {scenes.errand(task)} takes {head_name(pair.head)} on {body_name(pair.body)}. Try:"
+    :reunion(head) => "{head_name(head)} ought to be on its own shoulders. Try:"
+    :stifling => "{head_name(game.tickled)} is about to sneeze during tea. Try:"
+    :nothing_left => "There is nothing left to do but smile. Try:"
+  })
+
+  page.row(spoken(game.house, next.order).upper_ascii())
+}
+
+// The line that a player would type to give this order.
+fn spoken(house: Household, order: Order) -> Text {
+  match order {
+    :perform(body, task) => "{address(house, body)}, {scenes.errand(task)}"
+    :go(body, room) => "{address(house, body)}, go to the {room.name}"
+    :sneeze(body) => "{address(house, body)}, sneeze"
+    :sneeze_at(body, target) => "{address(house, body)}, sneeze at {address(house, target)}"
+    :give(body, item, to) => "{address(house, body)}, give the {item.name} to {address(house, to)}"
+    :fetch(body, item) => "{address(house, body)}, fetch the {item.name}"
+    :wait => "wait"
+    :let_in => "ready"
+    :show_out => "goodbye"
+  }
+}
+
+fn address(house: Household, body: Body) -> Text {
+  if house.pair(body).is_matched() { body.name } else { "{body.name}'s body" }
+}
