@@ -1,4 +1,5 @@
 // The conversation with the player: a line goes in, and a page comes out.
+import ./bickering { Bickering }
 import ./cast { Head }
 import ./game { Game, Order }
 import ./hints
@@ -15,6 +16,7 @@ const help: Str = embed "help.txt"
 
 pub type Session {
   game: Game,
+  bickering: Bickering = Bickering(),
   pending: (Draft, Question)? = none,  // An order that's waiting for the player's answer.
   has_quit: Bool = false,
 }
@@ -132,11 +134,13 @@ fn Session.ask(self, edit page: Page, question: Question) {
 fn Session.play(edit self, edit page: Page, order: Order) {
   events = @game.play(order) catch refusal {
     narrator.refuse(edit page, refusal)
+    @bickering.after_refusal(edit page, refusal)
     return
   }
 
   for event in events {
     narrator.tell(edit page, event)
+    @bickering.after_event(edit page, event)
     if event is not :walked(_, _) { page.gap() }
   }
 

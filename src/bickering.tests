@@ -1,0 +1,24 @@
+fn landing(edit bickering: Bickering, pair: Pair) -> List<Text> {
+  var page = Page()
+  bickering.after_sneeze(edit page, [pair])
+  page.lines
+}
+
+test "a mismatched head complains, and the body's owner answers" {
+  var bickering = Bickering()
+  expect landing(edit bickering, Pair { head: :cook, body: :colonel })
+    == ["    COOK: So THIS is where Tuesday's pie went.", "    COLONEL: It was requisitioned."]
+}
+
+test "every pair has something new to say, three times running" {
+  pair = Pair { head: each(Head.all), body: each(Body.all) }
+  var bickering = Bickering(), heard = Set<Text>()
+  for _ in 0..3 { heard.extend(landing(edit bickering, pair)) }
+  expect heard.size == if pair.is_matched() { 3 } else { 6 }
+}
+
+test "nobody argues with their own habits" {
+  var bickering = Bickering(), page = Page()
+  bickering.after_event(edit page, :strayed(Pair { head: :pip, body: :pip }, :hall))
+  expect page.lines.is_empty()
+}
