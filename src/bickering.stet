@@ -12,6 +12,7 @@ pub fn Bickering.new() -> Bickering { Bickering {} }
 pub fn Bickering.after_event(edit self, edit page: Page, event: Event) {
   match event {
     :sneezed(sneeze) => @after_sneeze(edit page, sneeze.landings)
+    :performed(pair, task) if task.kind is :request => interview(edit page, pair.head)
     :performed(pair, _) =>
       @exchange(edit page, pair, script.boasts(pair.head), script.claims_of_credit(pair.body))
     :strayed(pair, _) | :pilfered(pair, _, _) | :restored(pair, _, _) => {
@@ -32,6 +33,12 @@ pub fn Bickering.after_refusal(edit self, edit page: Page, refusal: Refusal) {
   if missing.ability {
     @speak(edit page, pair.body.owner, script.defenses(pair.body))
   }
+}
+
+fn interview(edit page: Page, head: Head) {
+  (question, answer) = script.small_talk(head)
+  page.quote("Inspector", question)
+  page.quote(short_name(head), answer)
 }
 
 // Only one pair quarrels and one rejoices, or a sneeze in a crowd would fill the screen.

@@ -22,3 +22,9 @@ test "nobody argues with their own habits" {
   bickering.after_event(edit page, :strayed(Pair { head: :pip, body: :pip }, :hall))
   expect page.lines.is_empty()
 }
+
+test "the Inspector makes small talk with whoever waits on him" {
+  var bickering = Bickering(), page = Page()
+  bickering.after_event(edit page, :performed(Pair { head: :maud, body: :maud }, :tea))
+  expect page.lines.last() == "    MAUD: We take it in turns."
+}

@@ -102,7 +102,7 @@ pub fn Game.restless(self) -> Body? {
 
 // Carries out an order and lets the time pass, or fails with a Refusal.
 pub fn Game.play(edit self, order: Order) -> List<Event> {
-  require not @is_over()
+  require @turn < last_turn
 
   claim if fails { identical(self, old self) }
   claim if succeeds { @turn > old @turn }

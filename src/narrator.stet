@@ -69,7 +69,7 @@ fn tell_sneeze(edit page: Page, sneeze: Sneeze) {
   page.say("{cause} ATISHOO! {flight}")
   for pair in sneeze.landings {
     landing = if pair.is_matched() { "is home again" } else { "lands on {body_name(pair.body)}" }
-    page.row("* {capitalized(head_name(pair.head))} {landing}.")
+    page.bullet("{head_name(pair.head)} {landing}.")
   }
 
   if sneeze.was_seen {
@@ -84,7 +84,7 @@ fn tell_arrival(edit page: Page) {
       + "through to the parlour, and things go wrong in the following order."
   )
   for task in Task.all {
-    if task.kind is :request { page.say("- {scenes.trouble(task)}") }
+    if task.kind is :request { page.bullet(scenes.trouble(task)) }
   }
 
   page.say("He leaves at half past. He had better not see anyone sneeze in that parlour.")

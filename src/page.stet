@@ -13,8 +13,14 @@ pub fn Page.say(edit self, paragraph: Str) { @lines.append(wrap(capitalized(para
 
 // A line of dialogue, set as in a play.
 pub fn Page.quote(edit self, speaker: Str, words: Str) {
-  for at, line in wrap("{speaker.upper_ascii()}: {words}", width - 6) {
-    @lines.push(if at == 0 { "    {line}" } else { "      {line}" })
+  @hang("    ", "      ", "{speaker.upper_ascii()}: {words}")
+}
+
+pub fn Page.bullet(edit self, text: Str) { @hang("  * ", "    ", capitalized(text)) }
+
+fn Page.hang(edit self, first_margin: Str, margin: Str, text: Str) {
+  for at, line in wrap(text, width - margin.size) {
+    @lines.push((if at == 0 { first_margin } else { margin }) + line)
   }
 }
 

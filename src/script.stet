@@ -28,6 +28,15 @@ pub table quarrel(head: Head, body: Body) -> (Str, Str)? {
   else                => none
 }
 
+// What the Inspector asks a head that waits on him, and its answer.
+pub table small_talk(head: Head) -> (Str, Str) {
+  :maud    => ("And who is the head of the household?", "We take it in turns.")
+  :colonel => ("Ever lose your head in action, Colonel?", "Not in action, no.")
+  :grimble => ("How long have you been in your present position?", "Some minutes, sir.")
+  :cook    => ("These could do with a little pepper.", "No they COULDN'T.")
+  :pip     => ("He has his aunt's hands, hasn't he?", "Not just now, sir.")
+}
+
 pub table second_visits(head: Head) -> [Str; 3] {
   :maud    => ["I have stayed here before. I did not care for it.", "Not this one again.", "I shall write to The Times."]
   :colonel => ["Same billet as last time, blast it.", "Posted again!", "I've had quieter sieges."]

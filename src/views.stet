@@ -3,7 +3,7 @@ import ./agenda { Task }
 import ./cast { Body, Fact, Head }
 import ./game { Game, arrival_turn, last_turn }
 import ./household { Household }
-import ./page { Page, body_name, capitalized, head_name, listed, short_name }
+import ./page { Page, body_name, head_name, listed, short_name }
 import ./scenes
 
 // Play begins at three o'clock, and the Inspector comes at four.
@@ -35,20 +35,23 @@ pub fn board(edit page: Page, game: Game) {
     )
   }
 
-  page.say("{clock(game)}. {forecast(game)}")
+  page.say("{clock(game)}.")
+  for warning in forecast(game) { page.say(warning) }
 }
 
 // Nothing is forecast for the last turn, since the game ends before it could happen.
-fn forecast(game: Game) -> Text {
-  var warnings = ""
+fn forecast(game: Game) -> List<Text> {
+  var warnings = List<Text>()
   wait = game.orders_until_sneeze()
   if game.turn + wait < last_turn {
     when = if wait == 1 { "after the NEXT order" } else { "in {wait} orders" }
-    warnings.add("{capitalized(head_name(game.tickled))} will sneeze {when}. ")
+    is_armed = game.house.holder(:handkerchief) == game.house.body_under(game.tickled)
+    what = if is_armed { "will need its handkerchief" } else { "will sneeze" }
+    warnings.push("{head_name(game.tickled)} {what} {when}.")
   }
 
   if game.turn + 1 < last_turn and game.restless() is some(body) {
-    warnings.add("{capitalized(body_name(body))} is restless.")
+    warnings.push("{body_name(body)} is restless.")
   }
 
   warnings
