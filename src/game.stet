@@ -2,7 +2,7 @@
 // reports what happens as events, and leaves the words to the narrator.
 import random
 import ./agenda { Task }
-import ./cast { Body, Head, Item, Pair, Room }
+import ./cast { Body, Fact, Head, Item, Pair, Room }
 import ./habits
 import ./household { Household, Missing }
 
@@ -115,6 +115,19 @@ pub fn Game.play(edit self, order: Order) -> List<Event> {
         and body.ability == task.ability
         and (old @house).knows((old @house).head_on(body), task.fact)
     }
+  }
+
+  // Nobody forgets anything, nothing is mislaid, and no work is undone.
+  claim every head: Head, fact: Fact {
+    if (old @house).knows(head, fact) { @house.knows(head, fact) }
+  }
+
+  claim every item: Item {
+    if (old @house).holder(item) is not none { @house.holder(item) is not none }
+  }
+
+  claim every task: Task {
+    if (old @house).done.has(task) { @house.done.has(task) }
   }
 
   var events = @obey(order)

@@ -6,7 +6,8 @@ An order takes three minutes, walking included. A refusal takes none.
   WAIT
   READY, GOODBYE              let the Inspector in early, or show him out
 When someone is in two places, say COOK'S HEAD or COOK'S BODY, or you will be
-asked which. COOK H CAKE and COOK H SNEEZE PIP B will do.
+asked which. COOK H CAKE and COOK H SNEEZE PIP B will do. COOK-ON-PIP means
+Cook's head on Pip's body.
 
 These take no time.
   LOOK, LIST                  who is on whom, and what's left to do

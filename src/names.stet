@@ -1,11 +1,14 @@
 // Works out who an order is for, or what has to be asked first.
-import ./cast { Body, Head }
+import ./cast { Body, Head, Pair }
 import ./game { Order }
 import ./household { Household }
 import ./parser { Draft, Name }
 import ./vocabulary { Half }
 
 pub type Question = who | which_half(Head)
+
+// The player named a head and a body that aren't together.
+pub data NoSuchPair { pair: Pair }
 
 // Whether the pair with this body has a half that answers to the name.
 spec fn answers_to(house: Household, body: Body, name: Name) -> Bool {
@@ -32,6 +35,10 @@ fn identify(house: Household, name: Name) -> Body? {
 
 fn identify_or_ask(house: Household, given: Name?) -> Body {
   name = given else fail Question.who
+  if name.on is some(body) and house.head_on(body) != name.member {
+    fail NoSuchPair { pair: Pair { head: name.member, body } }
+  }
+
   identify(house, name) else fail Question.which_half(name.member)
 }
 

@@ -36,3 +36,10 @@ test "an order needs an actor, unless only one could give the thing" {
   expect resolve(swapped(), drafted("bake the cake")) fails :who
   expect resolve(swapped(), drafted("give the keys to maud")) == :give(:grimble, :keys, :maud)
 }
+
+test "a pair can be called what the narrator calls it, while it lasts" {
+  expect resolve(swapped(), drafted("Cook-on-Pip, sneeze on Pip-on-Cook"))
+    == :sneeze_at(:pip, :cook)
+  expect resolve(swapped(), drafted("cook on pip's body, sneeze")) == :sneeze(:pip)
+  expect resolve(swapped(), drafted("cook on aunt maud, sneeze")) fails NoSuchPair { .. }
+}

@@ -1,10 +1,11 @@
 // Turns a line into a command. It knows nothing of the game, so names are left as they were said.
 import ./agenda { Task }
-import ./cast { Head, Item, Room }
+import ./cast { Body, Head, Item, Room }
 import ./vocabulary { Half, Verb }
 
-// A member of the household, and the half of them that's meant, if the player said.
-pub data Name { member: Head, half: Half? = none }
+// A member of the household, and the half of them that's meant, if the player said. The narrator's
+// "Cook-on-Pip" is Cook's head, with the body that it's said to be `on`.
+pub data Name { member: Head, half: Half? = none, on: Body? = none }
 
 pub type Action = perform(Task) | go(Room) | sneeze | give(Item) | fetch(Item)
 
@@ -35,15 +36,21 @@ type Parts {
 
 fn take_apart(line: Str) -> Parts {
   var parts = Parts {}, is_after_name = false
-  spellings = vocabulary.spellings(line).filter(spelling => spelling != "s")
+  spellings = vocabulary.spellings(line)
   for at, spelling in spellings {
     word = vocabulary.meaning(spelling) else fail Puzzle.unknown_word(spelling)
     following = spellings.get(at + 1)
-    if spelling == "aunt" and (following == "maud" or following == "mauds") { continue }
+    if is_after_name and spelling == "on" { continue }
     match word {
+      :member(member) if is_after_name and spellings[at - 1] == "on" => {
+        edit name = parts.names[parts.names.size - 1]
+        name = Name { ..name, half: :head, on: member.own_body }
+      }
       :member(member) => parts.names.push(Name { member, half: parts.loose_half.take() })
-      :half(half) if is_after_name and following != "of" =>
-        parts.names[parts.names.size - 1].half = half
+      :half(half) if is_after_name and following != "of" => {
+        edit name = parts.names[parts.names.size - 1]
+        if name.on is none { name.half = half }
+      }
       :half(half) => {
         if parts.loose_half is not none { fail Puzzle.muddled }
         parts.loose_half = half
@@ -59,6 +66,11 @@ fn take_apart(line: Str) -> Parts {
     }
 
     is_after_name = word is :member(_)
+  }
+
+  // "Take the keys to Pip" is more than a fetch, so don't do half of it.
+  if parts.verbs.has(:fetch) and parts.names.size > 1 and not spellings.has("from") {
+    fail Puzzle.muddled
   }
 
   // "Ask Cook to bake" is an order, and "ask Cook about the cake" is a question.
@@ -103,6 +115,7 @@ fn Parts.draft(self, verb: Verb?) -> Draft? {
 
   match verb {
     none | some(:go) => @solo(:go(try @rooms.first()))
+    some(_) if not @rooms.is_empty() => none
     some(:sneeze) => @duet(:sneeze)
     some(:give) => {
       gift = try @duet(:give(try @items.first()))

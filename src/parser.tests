@@ -55,3 +55,9 @@ test "a line that isn't wholly understood is refused" {
     each("cook, bake the parrot", "head body", "cook and pip, bake", "the")
   ) fails :muddled
 }
+
+test "an order isn't carried out with its place ignored" {
+  expect parse("cook, sneeze in the cellar") == :bare(:sneeze)
+  expect parse("cook, take the keys to the hall") == :bare(:fetch)
+  expect parse("cook, take the keys to pip") fails :muddled
+}

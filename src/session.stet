@@ -3,7 +3,7 @@ import ./bickering { Bickering }
 import ./cast { Head }
 import ./game { Game, Order }
 import ./hints
-import ./names { Question }
+import ./names { NoSuchPair, Question }
 import ./narrator
 import ./page { Page, body_name, head_name }
 import ./parser { Draft, Puzzle }
@@ -107,9 +107,16 @@ fn Session.answer_verb(edit self, edit page: Page, verb: Verb) {
 
 // Plays the order if it's clear who is meant, and otherwise asks.
 fn Session.consider(edit self, edit page: Page, draft: Draft) {
-  order = names.resolve(@game.house, draft) catch question {
-    @pending = (draft, question)
-    @ask(edit page, question)
+  order = names.resolve(@game.house, draft) catch doubt {
+    match doubt {
+      NoSuchPair(named) =>
+        page.say("{head_name(named.pair.head)} isn't on {body_name(named.pair.body)}. Do keep up.")
+      Question(question) => {
+        @pending = (draft, question)
+        @ask(edit page, question)
+      }
+    }
+
     return
   }
 

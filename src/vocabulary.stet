@@ -94,14 +94,14 @@ const dictionary = make_dictionary()
 
 pub fn meaning(spelling: Str) -> Word? { dictionary.get(spelling) }
 
-// Anything but a letter or a digit parts two words, so "Cook's" is "cook" and "s".
+// Anything but a letter or a digit parts two words, and "Aunt Maud's" is just "maud".
 pub fn spellings(line: Str) -> List<Text> {
   var plain = ""
   for char in unicode.lower(line).chars {
     plain.push_char(if unicode.is_letter(char) or char.is_digit() { char } else { ' ' })
   }
 
-  plain.words().map(word => copy word)
+  plain.replace("aunt maud", "maud").words().filter(word => word != "s").map(word => copy word)
 }
 
 test "no spelling has two meanings" {
