@@ -13,3 +13,19 @@
 5. A refusal tells me truly what is missing, and costs me nothing.
 6. When a name could mean two people, I'm asked which half. The narrator never guesses.
 7. The afternoon always ends, and I can always pass the inspection if I play well.
+
+## Other rules
+The rules of play that HELP gives are in src/help.txt. Besides those:
+- Nobody starts with their own head. The seed decides the opening shuffle and whose nose tickles.
+- Every chore needs a mismatched pair, and every request at tea needs someone in one piece.
+- Some tasks also need a thing in that body's pockets, or another task done first.
+- Heads can't teach each other. Only the head that silences the parrot learns the combination.
+- A tickle comes after the second order, and every fourth after that. The bodies take turns to be
+  restless, on every other order. Neither happens after the order that ends the game.
+- READY skips the tickles and habits of the time that it skips, apart from one that's due at once.
+- The handkerchief doesn't stifle a sneeze that was ordered.
+- The Inspector sees a sneeze if any head lands in the parlour. Marks can go below zero.
+- The game ends early once every task is done and every head is home.
+- A line with an unknown word is refused whole, and leaves the narrator's question open. Any other
+  command that isn't an answer drops the question.
+- Hints cost nothing. QUIT, or the end of the input, ends the game with no report. Nothing is saved.
