@@ -1,5 +1,4 @@
 // Which head is on which body, where each body is, who knows and holds what, and what's been done.
-import arrays
 import ./agenda { Task, prerequisite }
 import ./cast { Body, Fact, Head, Item, Pair, Room }
 
@@ -15,15 +14,14 @@ pub type Household {
 
 // Everyone is in one piece, and alone in their usual room.
 pub fn Household.new() -> Household {
-  Household {
-    heads: arrays.map(Body.all, body => body.owner),
-    rooms: arrays.map(Body.all, body => body.haunt),
-    holders: arrays.map(Item.all, first_holder),
-  }
-}
+  claim every body: Body { result.head_on(body) == body.owner }
 
-fn first_holder(item: Item) -> Body? {
-  if item.starts_in_pocket { item.keeper } else { none }
+  var holders: [Body?; 5] = [none; 5]
+  for item in Item.all {
+    if item.starts_in_pocket { holders[Int(item)] = item.keeper }
+  }
+
+  Household { heads: by_body(body => body.owner), rooms: by_body(body => body.haunt), holders }
 }
 
 pub fn Household.head_on(self, body: Body) -> Head { @heads[Int(body)] }
@@ -78,8 +76,12 @@ pub fn Household.sneeze(edit self, sneezer: Body) {
   claim every item: Item { @holder(item) == (old self).holder(item) }
   claim every body: Body { @room_of(body) == (old self).room_of(body) }
 
-  caught = arrays.map(Body.all, body => @is_caught(sneezer, body))
-  @heads = arrays.map(Body.all, body => @head_on(donor(caught, body)))
+  caught = by_body(body => @is_caught(sneezer, body))
+  @heads = by_body(body => @head_on(donor(caught, body)))
+}
+
+fn by_body<T>(f: fn(Body) -> T) -> [T; 5] {
+  [f(:maud), f(:colonel), f(:grimble), f(:cook), f(:pip)]
 }
 
 // The body whose head lands on `body`: the nearest one before it, round the ring of those caught.

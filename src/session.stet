@@ -97,7 +97,7 @@ fn Session.answer_verb(edit self, edit page: Page, verb: Verb) {
     :fetch => page.say("Say who and what, as in: COOK'S BODY, FETCH THE MATCHES.")
     :teach =>
       page.say("Nobody here has listened to anybody since 1887. You will have to move the head.")
-    :bless => page.say("\"Thank you,\" say five heads. The wrong five bodies bow.")
+    :bless => page.say("\"Thank you,\" say five heads. Nobody risks a bow.")
     :quit => {
       @has_quit = true
       page.say("You slip out by the scullery, holding your nose and, to be safe, your ears.")
