@@ -23,6 +23,7 @@ The rules of play that HELP gives are in src/help.txt. Besides those:
 - A tickle comes after the second order, and every fourth after that. The bodies take turns to be
   restless, on every other order. Neither happens after the order that ends the game.
 - READY skips the tickles and habits of the time that it skips, apart from one that's due at once.
+  That comes before the Inspector does, so he doesn't see it.
 - The handkerchief doesn't stifle a sneeze that was ordered.
 - The Inspector sees a sneeze if any head lands in the parlour. Marks can go below zero.
 - The game ends early once every task is done and every head is home.

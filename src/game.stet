@@ -100,12 +100,54 @@ pub fn Game.restless(self) -> Body? {
   if @turn % 2 == 0 { Body.all[@turn / 2 % Body.all.size] } else { none }
 }
 
+// Whether the rules let this order be given now.
+pub spec fn Game.allows(self, order: Order) -> Bool {
+  match order {
+    :perform(body, task) => @house.is_fit(body, task)
+      and not @house.done.has(task)
+      and (task.kind is :chore or @turn >= 20)
+    :go(body, room) => @house.room_of(body) != room
+    :sneeze(_) | :wait => true
+    :sneeze_at(body, target) => body != target
+    :give(body, item, to) => @house.holder(item) == body and body != to
+    :fetch(body, item) => @house.holder(item) is some(from) and from != body
+    :let_in => @turn < 20
+    :show_out => @turn >= 20
+  }
+}
+
+// Whether a refusal is about this order, and all that it says is so.
+spec fn Game.bears_out(self, order: Order, refusal: Refusal) -> Bool {
+  match (order, refusal) {
+    (:perform(body, task), :unfit(pair, named, lacks)) => pair == @house.pair(body)
+      and named == task
+      and not @house.is_fit(body, task)
+      and @house.lacks_exactly(body, task, lacks)
+    (:perform(_, task), :already_done(named)) => named == task and @house.done.has(task)
+    (:perform(_, task), :inspector_not_here) => task.kind is :request and @turn < 20
+    (:go(body, room), :already_there(pair, named)) =>
+      pair == @house.pair(body) and named == room and @house.room_of(body) == room
+    (:sneeze_at(body, target), :same_person(pair)) => pair == @house.pair(body) and body == target
+    (:give(body, item, _), :not_holding(pair, named)) =>
+      pair == @house.pair(body) and named == item and @house.holder(item) != body
+    (:give(_, item, body) | :fetch(body, item), :already_holding(pair, named)) =>
+      pair == @house.pair(body) and named == item and @house.holder(item) == body
+    (:fetch(_, item), :locked_away(named)) => named == item and @house.holder(item) is none
+    (:let_in, :inspector_here) => @turn >= 20
+    (:show_out, :inspector_not_here) => @turn < 20
+    else => false
+  }
+}
+
 // Carries out an order and lets the time pass, or fails with a Refusal.
 pub fn Game.play(edit self, order: Order) -> List<Event> {
   require @turn < last_turn
 
+  claim succeeds == (old self).allows(order)
+  claim if fails Refusal(refusal) { (old self).bears_out(order, refusal) }
   claim if fails { identical(self, old self) }
   claim if succeeds { @turn > old @turn }
+  claim if succeeds and order is :perform(_, task) { @house.done.has(task) }
 
   // Whatever the order, and whatever else happens in the turn, nothing is done by an unfit pair.
   claim every task: Task {
@@ -130,6 +172,9 @@ pub fn Game.play(edit self, order: Order) -> List<Event> {
     if (old @house).done.has(task) { @house.done.has(task) }
   }
 
+  // The Inspector holds nothing against the household from before he came.
+  claim if old @turn < 20 { @sneezes_seen == old @sneezes_seen }
+
   var events = @obey(order)
   was_teatime = @is_teatime()
   is_sneeze_due = @orders_until_sneeze() == 1
@@ -141,7 +186,10 @@ pub fn Game.play(edit self, order: Order) -> List<Event> {
   }
 
   if @is_over() { return events }
-  if is_sneeze_due { events.push(@give_in_to_tickle()) }
+  if is_sneeze_due {
+    events.push(@give_in_to_tickle(is_inspector_in: was_teatime))
+  }
+
   if restless is some(body) and order.actor() != body { events.push(@indulge(body, order.actor())) }
   if @is_teatime() and not was_teatime {
     @done_in_time = @house.done
@@ -158,11 +206,11 @@ fn Game.obey(edit self, order: Order) -> List<Event> {
       if @house.room_of(body) == room { fail Refusal.already_there(@house.pair(body), room) }
       @walk(body, room)
     }
-    :sneeze(body) => [@sneeze(body, was_ordered: true)]
+    :sneeze(body) => [@sneeze(body, was_ordered: true, is_inspector_in: @is_teatime())]
     :sneeze_at(body, target) => {
       if body == target { fail Refusal.same_person(@house.pair(body)) }
       approach = @walk(body, @house.room_of(target))
-      approach + [@sneeze(body, was_ordered: true)]
+      approach + [@sneeze(body, was_ordered: true, is_inspector_in: @is_teatime())]
     }
     :give(body, item, to) => {
       if @house.holder(item) != body { fail Refusal.not_holding(@house.pair(body), item) }
@@ -202,10 +250,12 @@ fn Game.hand_over(edit self, from: Body, item: Item, to: Body) -> Event {
   :handed(@house.pair(from), item, @house.pair(to))
 }
 
-fn Game.sneeze(edit self, body: Body, was_ordered: Bool) -> Event {
+// The clock can't say whether the Inspector is in: at READY it moves on before a tickle that's due,
+// and he comes in after it.
+fn Game.sneeze(edit self, body: Body, was_ordered: Bool, is_inspector_in: Bool) -> Event {
   sneezer = @house.pair(body)
   caught = Body.all.filter(other => @house.is_caught(body, other))
-  was_seen = @is_teatime() and caught.any(other => @house.room_of(other) is :parlour)
+  was_seen = is_inspector_in and caught.any(other => @house.room_of(other) is :parlour)
   if was_seen { @sneezes_seen += 1 }
   @house.sneeze(body)
   :sneezed(Sneeze {
@@ -219,11 +269,11 @@ fn Game.sneeze(edit self, body: Body, was_ordered: Bool) -> Event {
 }
 
 // The tickle travels with the nose, but it takes a hand to hold the handkerchief.
-fn Game.give_in_to_tickle(edit self) -> Event {
+fn Game.give_in_to_tickle(edit self, is_inspector_in: Bool) -> Event {
   body = @house.body_under(@tickled)
   @tickled = Head.all[@rng.below(5)]
   if @house.holder(:handkerchief) == body { return :stifled(@house.pair(body)) }
-  @sneeze(body, was_ordered: false)
+  @sneeze(body, was_ordered: false, is_inspector_in: is_inspector_in)
 }
 
 fn Game.indulge(edit self, body: Body, busy: Body?) -> Event {

@@ -81,6 +81,12 @@ test "the Inspector sees a sneeze only if a head lands in the parlour" {
   expect game.sneezes_seen == if sneezer is :maud | :pip { 1 } else { 0 }
 }
 
+test "the Inspector doesn't see a tickle that comes just before he is let in" {
+  var game = Game { ..calm_game(turn: 1), tickled: :pip }
+  expect game.play(:let_in) is [:sneezed(sneeze), :inspector_arrived] and not sneeze.was_seen
+  expect game.sneezes_seen == 0
+}
+
 test "a restless body follows its habit, unless the order keeps it busy" {
   var idle = calm_game(turn: 2), busy = calm_game(turn: 2)
   expect idle.restless() == :colonel

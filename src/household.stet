@@ -109,20 +109,27 @@ pub fn Household.missing(self, body: Body, task: Task) -> Missing? {
   if missing == (Missing { knowledge: false, ability: false }) { none } else { missing }
 }
 
+// The claims' own account of what a task takes. It mustn't call `missing`, which it checks.
+pub spec fn Household.lacks_exactly(self, body: Body, task: Task, lacks: Missing) -> Bool {
+  knows_how = @knows(@head_on(body), task.fact)
+  able = body.ability == task.ability
+  equipped = if task.tool is some(tool) { @holder(tool) == body } else { true }
+  in_order = if prerequisite(task) is some(first) { @done.has(first) } else { true }
+  lacks.knowledge == (not knows_how)
+    and lacks.ability == (not able)
+    and lacks.tool == (if equipped { none } else { task.tool })
+    and lacks.first == (if in_order { none } else { prerequisite(task) })
+}
+
+pub spec fn Household.is_fit(self, body: Body, task: Task) -> Bool {
+  @lacks_exactly(body, task, Missing { knowledge: false, ability: false })
+}
+
 // Goes to the task's room and does it, or else returns what's missing.
 pub fn Household.attempt(edit self, body: Body, task: Task) -> Missing? {
-  spec knew = (old self).knows((old self).head_on(body), task.fact)
-  spec able = body.ability == task.ability
-  spec equipped = if task.tool is some(tool) { (old self).holder(tool) == body } else { true }
-  spec in_order = if prerequisite(task) is some(first) { (old @done).has(first) } else { true }
-  claim (result is none) == (knew and able and equipped and in_order)
+  claim (result is none) == (old self).is_fit(body, task)
   claim if result is none { @done == old @done + [task] } else { identical(self, old self) }
-  claim if result is some(lacks) {
-    lacks.knowledge == (not knew)
-      and lacks.ability == (not able)
-      and lacks.tool == (if equipped { none } else { task.tool })
-      and lacks.first == (if in_order { none } else { prerequisite(task) })
-  }
+  claim if result is some(lacks) { (old self).lacks_exactly(body, task, lacks) }
 
   if @missing(body, task) is some(missing) { return missing }
   @walk(body, task.room)
