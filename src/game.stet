@@ -32,6 +32,14 @@ fn Order.actor(self) -> Body? {
   }
 }
 
+spec fn Order.moves(self, item: Item) -> Bool {
+  match self {
+    :give(_, named, _) | :fetch(_, named) => named == item
+    :perform(_, :safe) => item is :teapot
+    else => false
+  }
+}
+
 pub type Refusal =
   | unfit(Pair, Task, Missing)
   | already_done(Task)
@@ -73,9 +81,15 @@ pub type Game {
   pub readonly sneezes_seen: Size = 0,
   rng: random.Rng,
 }
+  // No request is met before it's made, so the game can't end before the Inspector comes.
+  claim every task: Task {
+    if @house.done.has(task) and task.kind is :request { @turn >= 20 }
+  }
 
 // The pepper has just been spilled, and nobody has their own head.
 pub fn Game.new(seed: Int) -> Game {
+  claim every body: Body { result.house.head_on(body) != body.owner }
+
   var rng = random.new(seed), house = Household()
   while house.matched_count() > 0 { house.sneeze(Body.all[rng.below(5)]) }
   tickled = Head.all[rng.below(5)]
@@ -85,6 +99,10 @@ pub fn Game.new(seed: Int) -> Game {
 pub fn Game.is_teatime(self) -> Bool { @turn >= arrival_turn }
 
 pub fn Game.is_over(self) -> Bool {
+  spec is_all_done = every task: Task { @house.done.has(task) }
+  spec is_everyone_home = every body: Body { @house.head_on(body) == body.owner }
+  claim result == (@turn == 30 or (is_all_done and is_everyone_home))
+
   @turn == last_turn
     or (Task.all.all(task => @house.done.has(task)) and @house.matched_count() == 5)
 }
@@ -147,6 +165,14 @@ pub fn Game.play(edit self, order: Order) -> List<Event> {
   claim if fails Refusal(refusal) { (old self).bears_out(order, refusal) }
   claim if fails { identical(self, old self) }
   claim if succeeds { @turn > old @turn }
+  claim if succeeds {
+    @turn == match order {
+      :let_in => 20
+      :show_out => 30
+      else => old @turn + 1
+    }
+  }
+
   claim if succeeds and order is :perform(_, task) { @house.done.has(task) }
 
   // Whatever the order, and whatever else happens in the turn, nothing is done by an unfit pair.
@@ -171,6 +197,36 @@ pub fn Game.play(edit self, order: Order) -> List<Event> {
   claim every task: Task {
     if (old @house).done.has(task) { @house.done.has(task) }
   }
+
+  // The one thing that's ever learned is the combination, by the head that silences the parrot.
+  claim every head: Head, fact: Fact {
+    if not (old @house).knows(head, fact) {
+      @house.knows(head, fact)
+        == (succeeds
+          and fact is :combination
+          and order is :perform(body, :parrot)
+          and (old @house).head_on(body) == head)
+    }
+  }
+
+  // A belonging stays with its body, unless the order moves it or a light-fingered body is
+  // restless.
+  claim every item: Item {
+    if @house.holder(item) != (old @house).holder(item) {
+      order.moves(item) or (old self).restless() is some(:maud | :grimble)
+    }
+  }
+
+  // With no tickle due, heads change places if a sneeze was ordered, and only then.
+  claim if succeeds and (old self).orders_until_sneeze() > 1 {
+    match order {
+      :sneeze(body) | :sneeze_at(body, _) => @house.head_on(body) != (old @house).head_on(body)
+      else => every body: Body { @house.head_on(body) == (old @house).head_on(body) }
+    }
+  }
+
+  // All that's done by the order that brings the Inspector is in time, and nothing later is.
+  claim @done_in_time == if old @turn < 20 <= @turn { @house.done } else { old @done_in_time }
 
   // The Inspector holds nothing against the household from before he came.
   claim if old @turn < 20 { @sneezes_seen == old @sneezes_seen }
@@ -200,6 +256,23 @@ pub fn Game.play(edit self, order: Order) -> List<Event> {
 }
 
 fn Game.obey(edit self, order: Order) -> List<Event> {
+  // The body that's told is the one that goes, and the thing ends up where it was meant to.
+  claim if succeeds {
+    match order {
+      :perform(body, task) => @house.room_of(body) == task.room
+      :go(body, room) => @house.room_of(body) == room
+      :sneeze_at(body, target) => @house.room_of(body) == (old @house).room_of(target)
+      :give(body, item, to) =>
+        @house.holder(item) == to and @house.room_of(body) == (old @house).room_of(to)
+      :fetch(body, item) => @house.holder(item) == body
+      :sneeze(_) | :wait | :let_in | :show_out => true
+    }
+  }
+
+  claim every body: Body {
+    if order.actor() != body { @house.room_of(body) == (old @house).room_of(body) }
+  }
+
   match order {
     :perform(body, task) => [@perform(body, task)]
     :go(body, room) => {
@@ -253,6 +326,12 @@ fn Game.hand_over(edit self, from: Body, item: Item, to: Body) -> Event {
 // The clock can't say whether the Inspector is in: at READY it moves on before a tickle that's due,
 // and he comes in after it.
 fn Game.sneeze(edit self, body: Body, was_ordered: Bool, is_inspector_in: Bool) -> Event {
+  // The event lists every head that has moved, where it now is, and no other.
+  claim result is :sneezed(told) and every pair: Pair {
+    told.landings.has(pair)
+      == (@house.head_on(pair.body) == pair.head and (old @house).head_on(pair.body) != pair.head)
+  }
+
   sneezer = @house.pair(body)
   caught = Body.all.filter(other => @house.is_caught(body, other))
   was_seen = is_inspector_in and caught.any(other => @house.room_of(other) is :parlour)

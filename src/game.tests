@@ -87,6 +87,15 @@ test "the Inspector doesn't see a tickle that comes just before he is let in" {
   expect game.sneezes_seen == 0
 }
 
+test "a chore is in time up to the 20th order, and late from the 21st" {
+  (order_number, expected) = each((1, 10), (19, 10), (20, 10), (21, 5), (30, 5))
+  var game = calm_game(turn: order_number - 1)
+  game.house.sneeze(:pip)  // This puts Aunt Maud's head on Pip's body.
+  _ = game.play(:perform(:pip, :chimney))
+  while not game.is_over() { _ = game.play(:wait) }
+  expect marks.for_task(game, :chimney) == expected
+}
+
 test "a restless body follows its habit, unless the order keeps it busy" {
   var idle = calm_game(turn: 2), busy = calm_game(turn: 2)
   expect idle.restless() == :colonel
