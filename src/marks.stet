@@ -1,5 +1,5 @@
 // How the Inspector marks a household.
-import ./agenda { Task }
+import ./agenda { Kind, Task }
 import ./cast { Body }
 import ./game { Game }
 
@@ -13,6 +13,10 @@ pub const to_pass = 60
 pub type Verdict = condemned | failed | passed | commended | perfect
 
 pub fn for_task(game: Game, task: Task) -> Int {
+  // The claims here write out the figures that HELP promises, so that they check the constants.
+  spec earned = if task.kind is :chore and game.done_in_time.has(task) { 10 } else { 5 }
+  claim result == if game.house.done.has(task) { earned } else { 0 }
+
   if not game.house.done.has(task) { return 0 }
   match task.kind {
     :chore => if game.done_in_time.has(task) { per_chore } else { per_late_chore }
@@ -20,20 +24,46 @@ pub fn for_task(game: Game, task: Task) -> Int {
   }
 }
 
+// The lines of the Inspector's report.
+pub data Sheet { chores: Int, hospitality: Int, heads: Int, sneezes: Int }
+
+pub fn sheet(game: Game) -> Sheet {
+  claim result.chores
+    == Task.all.sum(task => if task.kind is :chore { for_task(game, task) } else { 0 })
+  claim result.hospitality
+    == Task.all.sum(task => if task.kind is :request { for_task(game, task) } else { 0 })
+  claim result.heads == 3 * Body.all.count(body => game.house.head_on(body) == body.owner)
+  claim result.sneezes == -5 * game.sneezes_seen
+
+  Sheet {
+    chores: subtotal(game, :chore),
+    hospitality: subtotal(game, :request),
+    heads: per_head * game.house.matched_count(),
+    sneezes: -per_sneeze_seen * game.sneezes_seen,
+  }
+}
+
+fn subtotal(game: Game, kind: Kind) -> Int {
+  Task.all.filter(task => task.kind == kind).sum(task => for_task(game, task))
+}
+
 // This can be less than nothing. The Ministry has a form for it.
 pub fn total(game: Game) -> Int {
+  spec shown = sheet(game)
+  claim result == shown.chores + shown.hospitality + shown.heads + shown.sneezes
   claim result <= 100
   claim if result == 100 {
     (every task: Task { game.house.done.has(task) })
       and every body: Body { game.house.head_on(body) == body.owner }
   }
 
-  Task.all.sum(task => for_task(game, task))
-    + per_head * game.house.matched_count()
-    - per_sneeze_seen * game.sneezes_seen
+  lines = sheet(game)
+  lines.chores + lines.hospitality + lines.heads + lines.sneezes
 }
 
 pub fn verdict(marks: Int) -> Verdict {
+  claim (result is :passed | :commended | :perfect) == (marks >= 60)
+
   if marks < to_pass {
     return if marks < 30 { :condemned } else { :failed }
   }

@@ -1,5 +1,5 @@
 // The Inspector's report, which ends the game.
-import ./agenda { Kind, Task }
+import ./agenda { Task }
 import ./cast { Body }
 import ./game { Game }
 import ./marks { Verdict }
@@ -20,12 +20,13 @@ pub fn write(edit page: Page, game: Game) {
   }
 
   page.gap()
+  sheet = marks.sheet(game)
   total = marks.total(game)
   for (label, amount) in [
-    ("Chores", subtotal(game, :chore)),
-    ("Hospitality", subtotal(game, :request)),
-    ("Heads, correctly worn", marks.per_head * game.house.matched_count()),
-    ("Sneezes, witnessed", -marks.per_sneeze_seen * game.sneezes_seen),
+    ("Chores", sheet.chores),
+    ("Hospitality", sheet.hospitality),
+    ("Heads, correctly worn", sheet.heads),
+    ("Sneezes, witnessed", sheet.sneezes),
     ("TOTAL, out of 100", total),
   ] {
     page.row("{label.pad_end(28, '.')}{"{amount}".pad_start(4)}")
@@ -33,10 +34,6 @@ pub fn write(edit page: Page, game: Game) {
 
   page.gap()
   page.say(ending(marks.verdict(total)))
-}
-
-fn subtotal(game: Game, kind: Kind) -> Int {
-  Task.all.filter(task => task.kind == kind).sum(task => marks.for_task(game, task))
 }
 
 table complaint(task: Task) -> Str {
