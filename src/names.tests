@@ -22,13 +22,15 @@ test "two unclear names are asked about in turn" {
   house = swapped()
   draft = drafted("cook, give the toffee to pip")
   expect resolve(house, draft) fails :which_half(:cook)
-  clearer = with_half(house, draft, :head)
+  clearer = with_answer(house, draft, Name { member: :cook, half: :head })
   expect resolve(house, clearer) fails :which_half(:pip)
-  expect resolve(house, with_half(house, clearer, :head)) == :give(:pip, :toffee, :cook)
+  expect resolve(house, with_answer(house, clearer, Name { member: :pip, half: :head }))
+    == :give(:pip, :toffee, :cook)
 }
 
 test "an answer about the target leaves the actor alone" {
-  draft = with_half(swapped(), drafted("pip's head, sneeze at cook"), :head)
+  answer = Name { member: :cook, half: :head }
+  draft = with_answer(swapped(), drafted("pip's head, sneeze at cook"), answer)
   expect resolve(swapped(), draft) == :sneeze_at(:cook, :pip)
 }
 

@@ -6,7 +6,7 @@ import ./hints
 import ./names { NoSuchPair, Question }
 import ./narrator
 import ./page { Page, body_name, head_name }
-import ./parser { Draft, Puzzle }
+import ./parser { Draft, Name, Puzzle }
 import ./report
 import ./views
 import ./vocabulary { Verb }
@@ -51,12 +51,10 @@ pub fn Session.reply(edit self, line: Str) -> Page {
   match (command, @pending.take()) {
     (:order(draft), _) => @consider(edit page, draft)
     (:name(actor), some((draft, :who))) => @consider(edit page, Draft { ..draft, actor })
-    (:half(half), some((draft, :which_half(_)))) =>
-      @consider(edit page, names.with_half(@game.house, draft, half))
-    (:name(name), some((draft, :which_half(member)))) if name.member == member => {
-      answered = name.half.map(half => names.with_half(@game.house, draft, half))
-      @consider(edit page, answered else draft)
-    }
+    (:half(half), some((draft, :which_half(member)))) =>
+      @consider(edit page, names.with_answer(@game.house, draft, Name { member, half }))
+    (:name(name), some((draft, :which_half(member)))) if name.member == member =>
+      @consider(edit page, names.with_answer(@game.house, draft, name))
     (:half(_), some((draft, :who))) => @consider(edit page, draft)
     (:half(_), none) => page.say("Whose? There are five of those about.")
     (:name(name) | :examine(name), _) => {

@@ -20,6 +20,15 @@ test "an order to nobody asks who, and then which half" {
   expect session.hear("body").contains("The KNOWLEDGE is missing")
 }
 
+test "an answer that names a pair is taken only if there is such a pair" {
+  var session = Session(1)
+  _ = session.hear("cook, sneeze")
+  expect session.hear("cook-on-maud") == "Cook's head isn't on Aunt Maud's body. Do keep up."
+  expect session.game.turn == 0
+  _ = session.hear("cook, sneeze")
+  expect session.hear("cook-on-grimble").starts_with("Cook-on-Grimble takes a long, dutiful sniff.")
+}
+
 test "another command drops the question" {
   var session = Session(1)
   for line in ["cook, sneeze", "list", "head"] { _ = session.hear(line) }
