@@ -27,6 +27,10 @@ spec fn is_unclear(house: Household, given: Name?) -> Bool {
   given is some(name) and name.half is none and house.head_on(name.member.own_body) != name.member
 }
 
+spec fn names_pair(given: Name?, pair: Pair) -> Bool {
+  given is some(name) and name.member == pair.head and name.on == pair.body
+}
+
 pub spec fn first_unclear(house: Household, draft: Draft) -> Head? {
   if is_unclear(house, draft.actor) { return draft.actor?.member }
   if is_unclear(house, draft.target) { draft.target?.member } else { none }
@@ -88,7 +92,10 @@ pub fn resolve(house: Household, draft: Draft) -> Order {
     draft.actor is none or (draft.action is :give(_) and draft.target is none)
   }
 
-  claim if fails NoSuchPair(named) { house.head_on(named.pair.body) != named.pair.head }
+  claim if fails NoSuchPair(named) {
+    house.head_on(named.pair.body) != named.pair.head
+      and (names_pair(draft.actor, named.pair) or names_pair(draft.target, named.pair))
+  }
 
   actor = if draft.actor is none
       and draft.action is :give(item)

@@ -6,7 +6,7 @@ import ./hints
 import ./names { NoSuchPair, Question }
 import ./narrator
 import ./page { Page, body_name, head_name }
-import ./parser { Draft, Name, Puzzle }
+import ./parser { Command, Draft, Name, Puzzle }
 import ./report
 import ./views
 import ./vocabulary { Verb }
@@ -20,6 +20,13 @@ pub type Session {
   pending: (Draft, Question)? = none,  // An order that's waiting for the player's answer.
   has_quit: Bool = false,
 }
+  // An open question is never stale, so its answer goes to the name that it asked about.
+  claim if @pending is some((draft, _)) {
+    every order: Order { not names.spells_out(@game.house, draft, order) }
+  }
+  claim if @pending is some((draft, :which_half(member))) {
+    names.first_unclear(@game.house, draft) == member
+  }
 
 pub fn Session.new(seed: Int) -> Session { Session { game: Game(seed) } }
 pub fn Session.is_over(self) -> Bool { @has_quit or @game.is_over() }
@@ -37,8 +44,43 @@ pub fn Session.opening(self) -> Page {
   page
 }
 
+// Whether a command gives this order, by itself or by answering the open question.
+spec fn Session.is_ordered(self, command: Command, order: Order) -> Bool {
+  house = @game.house
+  match (command, @pending) {
+    (:order(draft), _) => names.spells_out(house, draft, order)
+    (:name(actor), some((draft, :who))) => names.spells_out(house, Draft { ..draft, actor }, order)
+    (:name(name), some((draft, :which_half(member)))) => name.member == member
+      and names.spells_out(house, names.with_answer(house, draft, name), order)
+    (:half(half), some((draft, :which_half(member)))) =>
+      names.spells_out(house, names.with_answer(house, draft, Name { member, half }), order)
+    (:bare(:wait), _) => order is :wait
+    (:bare(:ready), _) => order is :let_in
+    (:bare(:goodbye), _) => order is :show_out
+    else => false
+  }
+}
+
 pub fn Session.reply(edit self, line: Str) -> Page {
   require not @is_over()
+
+  // A line costs nothing unless it gets an order carried out, and then it costs just that order.
+  claim identical(@game, old @game) or Game.play returned _
+  claim Game.play.calls.size <= 1
+  claim every Game.play(played, _) returned _ { identical(@game, played) }
+
+  // An order is tried if the player gave it, and only then.
+  claim before Game.play(current, order) {
+    identical(current, old @game)
+      and parser.parse(line) returns command
+      and (old self).is_ordered(command, order)
+  }
+
+  claim if not line.is_blank() and parser.parse(line) returns command {
+    every given: Order {
+      not (old self).is_ordered(command, given) or Game.play(order: given) called
+    }
+  }
 
   var page = Page()
   if line.is_blank() { return page }
@@ -80,6 +122,8 @@ fn apology(puzzle: Puzzle) -> Text {
 }
 
 fn Session.answer_verb(edit self, edit page: Page, verb: Verb) {
+  proved require @pending is none
+
   match verb {
     :wait => @play(edit page, :wait)
     :ready => @play(edit page, :let_in)
@@ -105,6 +149,13 @@ fn Session.answer_verb(edit self, edit page: Page, verb: Verb) {
 
 // Plays the order if it's clear who is meant, and otherwise asks.
 fn Session.consider(edit self, edit page: Page, draft: Draft) {
+  proved require @pending is none
+
+  // A doubt is put to the player, and the order is kept for the answer.
+  claim if names.resolve((old @game).house, draft) fails Question(doubted) {
+    Session.ask(question: doubted) called and @pending == (draft, doubted)
+  }
+
   order = names.resolve(@game.house, draft) catch doubt {
     match doubt {
       NoSuchPair(named) =>
@@ -137,6 +188,8 @@ fn Session.ask(self, edit page: Page, question: Question) {
 }
 
 fn Session.play(edit self, edit page: Page, order: Order) {
+  proved require @pending is none
+
   events = @game.play(order) catch refusal {
     narrator.refuse(edit page, refusal)
     @bickering.after_refusal(edit page, refusal)
