@@ -28,3 +28,8 @@ pub fn finished(seed: Int, stretches: [Stretch]) -> Game {
   while not game.is_over() { _ = game.play(:wait) }
   game
 }
+
+// The last state in which there's still an order to give.
+pub fn unfinished(seed: Int, stretches: [Stretch]) -> Game {
+  states(seed, stretches).last_where(game => not game.is_over()) else panic("a game has a start")
+}

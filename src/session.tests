@@ -1,4 +1,6 @@
+import ./afternoons { Stretch }
 import ./agenda { Task }
+import ./cast { Body, Fact, Item }
 import ./scenes
 
 fn Session.hear(edit self, line: Str) -> Text { @reply(line).lines.join(" ") }
@@ -87,4 +89,76 @@ test "typing what the hints say plays a whole game" {
   }
 
   expect last_reply.contains("A MODEL HOUSEHOLD")
+}
+
+// A conversation that begins partway through a drawn game.
+fn partway(seed: Int, stretches: [Stretch]) -> Session {
+  Session { game: afternoons.unfinished(seed, stretches) }
+}
+
+test "\"Which half?\" says where each half really is" (seed: Int, stretches: List<Stretch>) {
+  var session = partway(seed, stretches)
+  house = session.game.house
+  for carrier in Body.all {
+    member = house.head_on(carrier)
+    if member == carrier.owner { continue }
+    wearer = house.head_on(member.own_body)
+    expect session.reply("{member.name}, sneeze").lines == [
+      "Which half of {member.title} do you mean?",
+      "  1. The HEAD, on {carrier.owner.title}'s body, in the {house.room_of(carrier).name}",
+      "  2. The BODY, under {wearer.title}'s head, in the {house.room_of(member.own_body).name}",
+    ]
+  }
+}
+
+test "ASK and LOOK tell of the named person's own halves, wherever those are" (
+  seed: Int,
+  stretches: List<Stretch>,
+) {
+  var session = partway(seed, stretches)
+  house = session.game.house
+  for head in Head.all {
+    (name, body) = (head.name, head.own_body)
+    for (line, tells_of_head, tells_of_body) in [
+      ("ask {name}", true, false),
+      ("ask {name}'s head", true, false),
+      ("ask {name}'s body", false, false),
+      ("look at {name}", true, true),
+      ("look at {name}'s head", true, false),
+      ("look at {name}'s body", false, true),
+      ("{name}", true, true),
+    ] {
+      text = session.hear(line).lower_ascii()
+      title = head.title.lower_ascii()
+      expect text.contains("{title}'s head knows") == tells_of_head
+      expect text.contains("{title}'s body has {body.ability.need}") == tells_of_body
+      for fact in Fact.all {
+        expect text.contains(fact.topic.lower_ascii())
+          == (tells_of_head and house.knows(head, fact))
+      }
+
+      for item in Item.all {
+        expect text.contains("the {item.name}") == (tells_of_body and house.holder(item) == body)
+      }
+    }
+  }
+
+  expect session.hear("ask") == Head.all.map(head => session.hear("ask {head.name}")).join(" ")
+}
+
+test "what HELP says takes no time takes none" {
+  (line, expected) = each(
+    ("look", "POCKETS"),
+    ("list", "[ ] bake the cake"),
+    ("ask", "Pip's head knows"),
+    ("ask cook", "Cook's head knows"),
+    ("look at cook", "it goes back to the kitchen"),
+    ("look at the safe", "It takes nimble fingers, and a head that knows the combination"),
+    ("hint", "Try:"),
+    ("help", "These take no time."),
+    ("quit", "You slip out"),
+  )
+  var session = Session(1)
+  expect session.hear(line).contains(expected)
+  expect session.game.turn == 0 and session.game.house == Game(1).house
 }

@@ -1,3 +1,6 @@
+import ./afternoons { Stretch }
+import ./cast { Item }
+
 test "the board shows the time, and what will happen next" {
   var page = Page(), game = Game(1)
   board(edit page, game)
@@ -21,4 +24,57 @@ test "the Inspector's requests aren't listed until he comes" {
   task_list(edit after, game)
   expect before.lines.count(line => line.contains("[ ]")) == 6
   expect after.lines.count(line => line.contains("[ ]")) == 11
+}
+
+test "the board and the list show the game as it is" (seed: Int, stretches: List<Stretch>) {
+  game = afternoons.unfinished(seed, stretches)
+  house = game.house
+  var people = Page(), tasks = Page()
+  board(edit people, game)
+  for at, body in Body.all {
+    var cells: List<Text> = [
+      house.head_on(body).name,
+      body.name,
+      "({body.ability.name})",
+      house.room_of(body).name,
+    ]
+    for item in Item.all {
+      if house.holder(item) == body { cells.push(item.name) }
+    }
+
+    expect people.lines[at + 1].lower_ascii().replace(",", "").words().map(word => copy word)
+      == cells
+  }
+
+  task_list(edit tasks, game)
+  for task in Task.all {
+    found = tasks.lines.find_where(line => line.contains(scenes.errand(task)))
+    expect (found is not none) == (task.kind is :chore or game.turn >= 20)
+    at = found else continue
+    expect tasks.lines[at].contains("[x]") == house.done.has(task)
+    expect tasks.lines[at].ends_with(task.fact.topic)
+    if not house.done.has(task) {
+      expect tasks.lines[at + 1].contains("body: {task.ability.name}")
+      expect Item.all.first_where(item => tasks.lines[at + 1].ends_with(item.name)) == task.tool
+    }
+  }
+}
+
+test "what's forecast for the next order is just what happens" (
+  seed: Int,
+  stretches: List<Stretch>,
+) {
+  for game in afternoons.states(seed, stretches) {
+    if game.is_over() { continue }
+    var next = copy game
+    happened = next.play(:wait).filter_map(event => match event {
+      :sneezed(sneeze) => some("{head_name(sneeze.sneezer.head)} will sneeze after the NEXT order.")
+      :stifled(pair) => "{head_name(pair.head)} will need its handkerchief after the NEXT order."
+      :strayed(pair, _) | :pilfered(pair, _, _) | :restored(pair, _, _) | :fidgeted(pair) =>
+        "{body_name(pair.body)} is restless."
+      else => none
+    })
+
+    expect forecast(game).filter(warning => not warning.ends_with(" orders.")) == happened
+  }
 }
