@@ -24,9 +24,19 @@ pub type Command =
 // A line is refused whole, since a guess at it could cost the player a turn.
 pub type Puzzle = unknown_word(Text) | muddled
 
+// What the word before a name says of that person's part in the order.
+type Role = unmarked | recipient | source
+
+table role_after(spelling: Str) -> Role? {
+  "at" or "to" or "on" or "with" => :recipient
+  "from"                         => :source
+  else                           => none
+}
+
 type Parts {
   verbs: List<Verb> = [],
   names: List<Name> = [],
+  roles: List<Role> = [],  // One for each name.
   tasks: List<Task> = [],
   rooms: List<Room> = [],
   items: List<Item> = [],
@@ -35,7 +45,7 @@ type Parts {
 }
 
 fn take_apart(line: Str) -> Parts {
-  var parts = Parts {}, is_after_name = false
+  var parts = Parts {}, is_after_name = false, role = Role.unmarked
   spellings = vocabulary.spellings(line)
   for at, spelling in spellings {
     word = vocabulary.meaning(spelling) else fail Puzzle.unknown_word(spelling)
@@ -46,7 +56,12 @@ fn take_apart(line: Str) -> Parts {
         edit name = parts.names[parts.names.size - 1]
         name = Name { ..name, half: :head, on: member.own_body }
       }
-      :member(member) => parts.names.push(Name { member, half: parts.loose_half.take() })
+      :member(member) => {
+        // "The head on Pip" is whoever has Pip's body.
+        if parts.loose_half == :head and spellings[at - 1] == "on" { parts.loose_half = :body }
+        parts.names.push(Name { member, half: parts.loose_half.take() })
+        parts.roles.push(role)
+      }
       :half(half) if is_after_name and following != "of" => {
         edit name = parts.names[parts.names.size - 1]
         if name.on is none { name.half = half }
@@ -62,15 +77,14 @@ fn take_apart(line: Str) -> Parts {
       :task(task) => parts.tasks.push_unique(task)
       :room(room) => parts.rooms.push_unique(room)
       :item(item) => parts.items.push_unique(item)
-      :filler => {}
+      :filler => role = role_after(spelling) else role
     }
 
-    is_after_name = word is :member(_)
-  }
+    if word is not (:filler | :half(_)) { role = :unmarked }
 
-  // "Take the keys to Pip" is more than a fetch, so don't do half of it.
-  if parts.verbs.has(:fetch) and parts.names.size > 1 and not spellings.has("from") {
-    fail Puzzle.muddled
+    // A name goes on through "head" in "Cook's head on Pip's body".
+    is_after_name =
+      word is :member(_) or (is_after_name and word is :half(:head) and following == "on")
   }
 
   // "Ask Cook to bake" is an order, and "ask Cook about the cake" is a question.
@@ -93,7 +107,11 @@ pub fn parse(line: Str) -> Command {
     return :half(half)
   }
 
-  if parts.draft(verb) is some(draft) { return :order(draft) }
+  if parts.draft(verb) is some(draft) {
+    if not parts.has_roles_of(draft) { fail Puzzle.muddled }
+    return :order(draft)
+  }
+
   match (verb, parts.names[..], parts.tasks.first()) {
     (some(:ask), [name], _) => :ask(name)
     (some(:look), [name], _) => :examine(name)
@@ -138,5 +156,17 @@ fn Parts.duet(self, action: Action) -> Draft? {
     [target] => Draft { action, target }
     [actor, target] => Draft { action, actor, target }
     else => none
+  }
+}
+
+// A draft takes its names in the order they came. That's wrong for "sneeze at Pip, Cook".
+fn Parts.has_roles_of(self, draft: Draft) -> Bool {
+  if draft.actor is not none and @roles.first() != :unmarked { return false }
+  match (draft.action, @roles[..]) {
+    (:give(_), [.., :source]) => false
+    (:give(_), [_, :unmarked]) => @is_addressed  // "Give Maud Pip's toffee" has the giver second.
+    // "Take the keys to Pip" is more than a fetch, so don't do half of it.
+    (:fetch(_), [.., :recipient] | [_, :unmarked]) => false
+    else => true
   }
 }

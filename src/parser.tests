@@ -61,3 +61,32 @@ test "an order isn't carried out with its place ignored" {
   expect parse("cook, take the keys to the hall") == :bare(:fetch)
   expect parse("cook, take the keys to pip") fails :muddled
 }
+
+test "the one that something is done to isn't taken for the one who does it" {
+  line = each(
+    "sneeze at maud, cook",
+    "at maud, sneeze",
+    "give the keys to maud from cook",
+    "give maud cook's keys",
+    "cook, give the keys from maud",
+    "take the keys from maud, cook",
+    "take the keys to maud",
+    "take the cake to maud",
+  )
+  expect parse(line) fails :muddled
+}
+
+test "a giver can be named by the thing, and a fetch can say whom it's from" {
+  expect parse("give cook's keys to maud")
+    == :order(Draft { action: :give(:keys), actor: cook, target: maud })
+  expect parse("cook, take the keys from maud")
+    == :order(Draft { action: :fetch(:keys), actor: cook })
+}
+
+test "a name of several words is one name" {
+  expect parse("Auntie Maud") == :name(maud)
+  expect parse("Grimble the butler") == :name(Name { member: :grimble })
+  expect parse("the head on Aunt Maud") == :name(mauds_body)
+  expect parse("Cook's head on the Colonel's body") == :name(Name { ..cooks_head, on: :colonel })
+  expect parse("fetch the tea pot") == :order(Draft { action: :fetch(:teapot) })
+}

@@ -2,6 +2,7 @@ import ./afternoons { Stretch }
 import ./agenda { Task }
 import ./cast { Body, Fact, Item }
 import ./scenes
+import ./sentences { Sentence }
 
 fn Session.hear(edit self, line: Str) -> Text { @reply(line).lines.join(" ") }
 
@@ -161,4 +162,25 @@ test "what HELP says takes no time takes none" {
   var session = Session(1)
   expect session.hear(line).contains(expected)
   expect session.game.turn == 0 and session.game.house == Game(1).house
+}
+
+test "a drawn line gets just the questions that it needs, and then does what it says" (
+  seed: Int,
+  said: List<Sentence>,
+) {
+  // The twin is handed each order with no words in between.
+  var session = Session(seed), twin = Session(seed)
+  for sentence in said {
+    if session.is_over() { break }
+    house = twin.game.house
+    var reply = session.reply(sentence.line(house)), expected = Page()
+    for (question, answer) in sentence.questions(house) {
+      expect reply.lines[0] == question
+      reply = session.reply(answer)
+    }
+
+    twin.play(edit expected, sentence.order())
+    expect reply.lines == expected.lines
+    expect session.game.house == twin.game.house and session.game.turn == twin.game.turn
+  }
 }

@@ -67,7 +67,7 @@ table item_words(item: Item) -> Str {
 
 const filler = """
   a about an and at does down from have heads her his in into is make of on open pepper please tell
-  the to up what with you
+  to up what with you
   """
 
 fn synonyms() -> List<(Word, Text)> {
@@ -94,14 +94,24 @@ const dictionary = make_dictionary()
 
 pub fn meaning(spelling: Str) -> Word? { dictionary.get(spelling) }
 
-// Anything but a letter or a digit parts two words, and "Aunt Maud's" is just "maud".
+// Each of these would otherwise be read as two people, or as two things.
+const phrases = [
+  ("aunt maud", "maud"),
+  ("auntie maud", "maud"),
+  ("grimble butler", "grimble"),
+  ("tea pot", "teapot"),
+]
+
+// Anything but a letter or a digit parts two words, and "the Colonel's" is just "colonel".
 pub fn spellings(line: Str) -> List<Text> {
   var plain = ""
   for char in unicode.lower(line).chars {
     plain.push_char(if unicode.is_letter(char) or char.is_digit() { char } else { ' ' })
   }
 
-  plain.replace("aunt maud", "maud").words().filter(word => word != "s").map(word => copy word)
+  plain = plain.words().filter(word => word != "s" and word != "the").join(" ")
+  for (phrase, word) in phrases { plain = plain.replace(phrase, word) }
+  plain.words().map(word => copy word)
 }
 
 test "no spelling has two meanings" {
