@@ -42,6 +42,7 @@ type Parts {
   items: List<Item> = [],
   loose_half: Half? = none,
   is_addressed: Bool = false,  // A name comes before the last verb.
+  is_question: Bool = false,
 }
 
 fn take_apart(line: Str) -> Parts {
@@ -88,8 +89,9 @@ fn take_apart(line: Str) -> Parts {
   }
 
   // "Ask Cook to bake" is an order, and "ask Cook about the cake" is a question.
+  parts.is_question = spellings.has("about") or spellings.first() is some("what" | "is" | "does")
   is_polite_order = parts.verbs.size > 1
-    or (not parts.tasks.is_empty() and not spellings.has("about") and spellings.first() == "ask")
+    or (not parts.tasks.is_empty() and not parts.is_question and spellings.first() == "ask")
   if is_polite_order { parts.verbs.retain(verb => verb is not :ask) }
   parts
 }
@@ -108,16 +110,16 @@ pub fn parse(line: Str) -> Command {
   }
 
   if parts.draft(verb) is some(draft) {
-    if not parts.has_roles_of(draft) { fail Puzzle.muddled }
+    if parts.is_question or not parts.has_roles_of(draft) { fail Puzzle.muddled }
     return :order(draft)
   }
 
+  says_more = has_thing or not parts.names.is_empty() or parts.is_question
   match (verb, parts.names[..], parts.tasks.first()) {
     (some(:ask), [name], _) => :ask(name)
     (some(:look), [name], _) => :examine(name)
     (some(:look | :ask), [], some(task)) => :explain(task)
-    (some(:quit | :ready | :goodbye), _, _) if has_thing or not parts.names.is_empty() =>
-      fail Puzzle.muddled
+    (some(:wait | :ready | :goodbye | :quit), _, _) if says_more => fail Puzzle.muddled
     (some(bare), _, _) => :bare(bare)
     (none, [name], _) if not has_thing => :name(name)
     else => fail Puzzle.muddled
@@ -128,13 +130,13 @@ fn Parts.draft(self, verb: Verb?) -> Draft? {
   if @tasks.first() is some(task) {
     // These verbs can be part of a task, as in "fetch the deeds".
     is_task = verb is none | some(:go | :fetch | :give)
-    return if is_task { @solo(:perform(task)) } else { none }
+    return if is_task and @all_belong_to(task) { @solo(:perform(task)) } else { none }
   }
 
   match verb {
-    none | some(:go) => @solo(:go(try @rooms.first()))
+    none | some(:go) if @items.is_empty() => @solo(:go(try @rooms.first()))
     some(_) if not @rooms.is_empty() => none
-    some(:sneeze) => @duet(:sneeze)
+    some(:sneeze) if @items.is_empty() => @duet(:sneeze)
     some(:give) => {
       gift = try @duet(:give(try @items.first()))
       if gift.target is none { none } else { gift }
@@ -143,6 +145,11 @@ fn Parts.draft(self, verb: Verb?) -> Draft? {
     some(:fetch) => Draft { ..try @duet(:fetch(try @items.first())), target: none }
     else => none
   }
+}
+
+fn Parts.all_belong_to(self, task: Task) -> Bool {
+  @rooms.all(room => room == task.room)
+    and @items.all(item => item == task.tool or (item is :teapot and task is :safe))
 }
 
 fn Parts.solo(self, action: Action) -> Draft? {

@@ -90,3 +90,31 @@ test "a name of several words is one name" {
   expect parse("Cook's head on the Colonel's body") == :name(Name { ..cooks_head, on: :colonel })
   expect parse("fetch the tea pot") == :order(Draft { action: :fetch(:teapot) })
 }
+
+test "an order isn't carried out with a thing, a place or a person ignored" {
+  expect parse("cook, move the keys to the hall") == :bare(:go)
+  expect parse("cook, swap the keys with maud") == :bare(:sneeze)
+  expect parse("cook, take the keys to the safe") == :bare(:fetch)
+  expect parse(
+    each("cook, bake the cake in the cellar", "cook, wait", "wait in the hall")
+  ) fails :muddled
+}
+
+test "a task can be ordered with its own room, tool or prize" {
+  expect parse("light the kitchen range with the matches")
+    == :order(Draft { action: :perform(:range) })
+  expect parse("get the teapot from the safe") == :order(Draft { action: :perform(:safe) })
+}
+
+test "a question that has the words of an order isn't one" {
+  line = each(
+    "is cook in the hall?",
+    "what does cook bake?",
+    "does cook sneeze?",
+    "tell cook about the cake",
+    "ask cook about the sneeze",
+    "ask about ready",
+    "what is quit?",
+  )
+  expect parse(line) fails :muddled
+}
