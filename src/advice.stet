@@ -9,6 +9,8 @@ pub type Aim = task(Task, Pair) | reunion(Head) | stifling | nothing_left
 pub data Advice { aim: Aim, order: Order }
 
 pub fn advise(game: Game) -> Advice {
+  claim game.allows(result.order)
+
   house = game.house
   tickled = house.body_under(game.tickled)
   if game.is_teatime()
@@ -20,6 +22,7 @@ pub fn advise(game: Game) -> Advice {
   open = Task.all.filter_map(task => pair_for(game, task).map(pair => (task, pair)))
   nearest = open.min_by(((_, pair)) => house.head_on(pair.body) != pair.head)
   if nearest is some((task, pair)) {
+    prove could_do(game, pair, task)
     return Advice { aim: :task(task, pair), order: step_toward(house, task, pair) }
   }
 
@@ -30,8 +33,21 @@ pub fn advise(game: Game) -> Advice {
   Advice { aim: :nothing_left, order: if game.is_teatime() { :show_out } else { :let_in } }
 }
 
+// Whether the pair could do the task now, once it was put together and given the tool.
+spec fn could_do(game: Game, pair: Pair, task: Task) -> Bool {
+  house = game.house
+  not house.done.has(task)
+    and (task.kind is :chore or game.is_teatime())
+    and house.knows(pair.head, task.fact)
+    and pair.body.ability == task.ability
+    and (if prerequisite(task) is some(first) { house.done.has(first) } else { true })
+    and (if task.tool is some(tool) { house.holder(tool) is not none } else { true })
+}
+
 // The pair that could do a task, or none if it's done or has to wait for something else.
 fn pair_for(game: Game, task: Task) -> Pair? {
+  claim if result is some(found) { could_do(game, found, task) }
+
   house = game.house
   if house.done.has(task) or (task.kind is :request and not game.is_teatime()) { return none }
   if prerequisite(task) is some(first) and not house.done.has(first) { return none }
@@ -49,14 +65,26 @@ fn step_toward(house: Household, task: Task, pair: Pair) -> Order {
 
 // A sneeze that lands the head on the body, or else a retreat from the crowd that's in the way.
 fn step_to_join(house: Household, head: Head, body: Body) -> Order {
+  proved require house.head_on(body) != head
+
+  claim never panics
+  claim (result is :sneeze_at(one, other) and one != other)
+    or (result is :go(walker, to) and house.room_of(walker) != to)
+
+  // With no room empty, everyone is alone, so the first trial is a plain swap.
+  spec is_full = every room: Room { Body.all.any(each => house.room_of(each) == room) }
+  prove if is_full { house.is_alone(body) }
+
   carrier = house.body_under(head)
   for (sneezer, target) in [(carrier, body), (body, carrier)] {
     var trial = copy house
     trial.walk(sneezer, house.room_of(target))
     trial.sneeze(sneezer)
+    prove if house.is_alone(target) { trial.head_on(body) == head }
     if trial.head_on(body) == head { return :sneeze_at(sneezer, target) }
   }
 
+  prove not house.is_alone(body)
   empty = Room.all.first_where(room => Body.all.all(each => house.room_of(each) != room))
   :go(body, empty else panic("five bodies with a crowd among them leave one of five rooms empty"))
 }

@@ -161,6 +161,7 @@ spec fn Game.bears_out(self, order: Order, refusal: Refusal) -> Bool {
 pub fn Game.play(edit self, order: Order) -> List<Event> {
   require @turn < last_turn
 
+  claim terminates
   claim succeeds == (old self).allows(order)
   claim if fails Refusal(refusal) { (old self).bears_out(order, refusal) }
   claim if fails { identical(self, old self) }
@@ -319,6 +320,8 @@ fn Game.walk(edit self, body: Body, room: Room) -> List<Event> {
 }
 
 fn Game.hand_over(edit self, from: Body, item: Item, to: Body) -> Event {
+  require @house.holder(item) == from
+
   @house.hand_over(item, to)
   :handed(@house.pair(from), item, @house.pair(to))
 }

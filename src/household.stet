@@ -11,6 +11,10 @@ pub type Household {
 }
   // Each body has one place for a head, and each head is in exactly one of those places.
   claim every head: Head { @heads.count(each => each == head) == 1 }
+  // Everything is in somebody's pocket, apart from the teapot until the safe is opened.
+  claim every item: Item {
+    (@holders[Int(item)] is none) == (item is :teapot and not @done.has(:safe))
+  }
 
 // Everyone is in one piece, and alone in their usual room.
 pub fn Household.new() -> Household {
@@ -71,6 +75,15 @@ pub fn Household.sneeze(edit self, sneezer: Body) {
     (@head_on(body) != (old self).head_on(body)) == (old self).is_caught(sneezer, body)
   }
 
+  // A head lands on the next body round the ring that's caught.
+  claim every from: Body, to: Body {
+    if from != to and @head_on(to) == (old self).head_on(from) {
+      every other: Body {
+        if 0 < steps(from, other) < steps(from, to) { not (old self).is_caught(sneezer, other) }
+      }
+    }
+  }
+
   // Knowledge goes with the head, and belongings stay with the body.
   claim every head: Head, fact: Fact { @knows(head, fact) == (old self).knows(head, fact) }
   claim every item: Item { @holder(item) == (old self).holder(item) }
@@ -78,6 +91,11 @@ pub fn Household.sneeze(edit self, sneezer: Body) {
 
   caught = by_body(body => @is_caught(sneezer, body))
   @heads = by_body(body => @head_on(donor(caught, body)))
+}
+
+// How far it is from one body to another, round the ring of precedence.
+spec fn steps(from: Body, to: Body) -> Int {
+  if Int(from) <= Int(to) { Int(to) - Int(from) } else { Int(to) + 5 - Int(from) }
 }
 
 fn by_body<T>(f: fn(Body) -> T) -> [T; 5] {

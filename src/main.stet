@@ -1,4 +1,6 @@
 // Reads the player's lines from standard input, and prints the narrator's replies.
+must only panic explicitly
+
 import cli
 import io
 import ./page { Page }

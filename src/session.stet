@@ -122,7 +122,7 @@ fn apology(puzzle: Puzzle) -> Text {
 }
 
 fn Session.answer_verb(edit self, edit page: Page, verb: Verb) {
-  proved require @pending is none
+  proved require @pending is none and not @game.is_over()
 
   match verb {
     :wait => @play(edit page, :wait)
@@ -149,7 +149,7 @@ fn Session.answer_verb(edit self, edit page: Page, verb: Verb) {
 
 // Plays the order if it's clear who is meant, and otherwise asks.
 fn Session.consider(edit self, edit page: Page, draft: Draft) {
-  proved require @pending is none
+  proved require @pending is none and not @game.is_over()
 
   // A doubt is put to the player, and the order is kept for the answer.
   claim if names.resolve((old @game).house, draft) fails Question(doubted) {
@@ -188,7 +188,7 @@ fn Session.ask(self, edit page: Page, question: Question) {
 }
 
 fn Session.play(edit self, edit page: Page, order: Order) {
-  proved require @pending is none
+  proved require @pending is none and not @game.is_over()
 
   events = @game.play(order) catch refusal {
     narrator.refuse(edit page, refusal)
