@@ -1,3 +1,5 @@
+import ./household { Missing }
+
 fn landing(edit bickering: Bickering, pair: Pair) -> List<Text> {
   var page = Page()
   bickering.after_sneeze(edit page, [pair])
@@ -27,4 +29,14 @@ test "the Inspector makes small talk with whoever waits on him" {
   var bickering = Bickering(), page = Page()
   bickering.after_event(edit page, :performed(Pair { head: :maud, body: :maud }, :tea))
   expect page.lines.last() == "    MAUD: We take it in turns."
+}
+
+test "after a refusal, the head pleads ignorance and the body's owner defends it" {
+  var bickering = Bickering(), page = Page()
+  missing = Missing { knowledge: true, ability: true }
+  bickering.after_refusal(edit page, :unfit(Pair { head: :pip, body: :cook }, :cake, missing))
+  expect page.lines == [
+    "    PIP: We don't do that till next term.",
+    "    COOK: It's built for ovens, not for circuses.",
+  ]
 }

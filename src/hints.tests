@@ -15,3 +15,12 @@ test "an order that's put into words reads back as the same order" (
     else => expect command is :order(draft) and names.resolve(house, draft) == order
   }
 }
+
+test "a hint names the head and the body that a task takes" {
+  var page = Page()
+  give(edit page, Game(1))
+  expect page.lines == [
+    "To unblock the chimney takes Aunt Maud's head on Pip's body. Try:",
+    "  PIP'S BODY, UNBLOCK THE CHIMNEY",
+  ]
+}

@@ -118,3 +118,9 @@ test "a question that has the words of an order isn't one" {
   )
   expect parse(line) fails :muddled
 }
+
+test "everyone answers to their other names" {
+  (word, member) =
+    each(("aunt", Head.maud), ("col", Head.colonel), ("butler", Head.grimble), ("boy", Head.pip))
+  expect parse(word) == :name(Name { member })
+}

@@ -78,3 +78,11 @@ test "what's forecast for the next order is just what happens" (
     expect forecast(game).filter(warning => not warning.ends_with(" orders.")) == happened
   }
 }
+
+test "the forecast counts down to each tickle" {
+  var game = Game(1)
+  for ending in ["2 orders.", "NEXT order.", "4 orders.", "3 orders.", "2 orders.", "NEXT order."] {
+    expect forecast(game)[0].ends_with(ending)
+    _ = game.play(:wait)
+  }
+}
