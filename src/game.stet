@@ -326,6 +326,10 @@ fn Game.hand_over(edit self, from: Body, item: Item, to: Body) -> Event {
   :handed(@house.pair(from), item, @house.pair(to))
 }
 
+spec fn lands_in_parlour(before: Household, after: Household) -> Bool {
+  Body.all.any(body => after.room_of(body) is :parlour and after.pair(body) != before.pair(body))
+}
+
 // The clock can't say whether the Inspector is in: at READY it moves on before a tickle that's due,
 // and he comes in after it.
 fn Game.sneeze(edit self, body: Body, was_ordered: Bool, is_inspector_in: Bool) -> Event {
@@ -334,6 +338,11 @@ fn Game.sneeze(edit self, body: Body, was_ordered: Bool, is_inspector_in: Bool) 
     told.landings.has(pair)
       == (@house.head_on(pair.body) == pair.head and (old @house).head_on(pair.body) != pair.head)
   }
+
+  // He sees it if a head lands in the parlour, and the player is told of each one that he counts.
+  claim result is :sneezed(told)
+    and told.was_seen == (is_inspector_in and lands_in_parlour(old @house, @house))
+    and @sneezes_seen == old @sneezes_seen + if told.was_seen { 1 } else { 0 }
 
   sneezer = @house.pair(body)
   caught = Body.all.filter(other => @house.is_caught(body, other))

@@ -91,7 +91,8 @@ test "a chore is in time up to the 20th order, and late from the 21st" {
   (order_number, expected) = each((1, 10), (19, 10), (20, 10), (21, 5), (30, 5))
   var game = calm_game(turn: order_number - 1)
   game.house.sneeze(:pip)  // This puts Aunt Maud's head on Pip's body.
-  _ = game.play(:perform(:pip, :chimney))
+  expect game.play(:perform(:pip, :chimney))[0]
+    == :performed(Pair { head: :maud, body: :pip }, :chimney)
   while not game.is_over() { _ = game.play(:wait) }
   expect marks.for_task(game, :chimney) == expected
 }
@@ -105,7 +106,55 @@ test "a restless body follows its habit, unless the order keeps it busy" {
   expect busy.house.room_of(:colonel) == :cellar
 }
 
-test "nothing moves without an event to say so" (seed: Int, orders: List<Order>) {
+test "Pip's legs follow the order of that turn, and Grimble's hands put a thing back" {
+  var game = calm_game(turn: 8)
+  _ = game.play(:go(:cook, :study))
+  expect game.house.room_of(:pip) == :study
+
+  game = calm_game(turn: 4)
+  expect game.play(:give(:pip, :toffee, :cook)) is [.., :restored(_, :toffee, _)]
+  expect game.house.holder(:toffee) == :pip
+}
+
+test "a tickle comes after the second order and every fourth, and moves from nose to nose" {
+  var game = Game(1), turns = List<Int>(), noses = Set<Head>()
+  while not game.is_over() {
+    noses.add(game.tickled)
+    for event in game.play(:wait) {
+      if event is :sneezed(_) | :stifled(_) { turns.push(game.turn) }
+      if event is :sneezed(sneeze) { expect not sneeze.was_ordered }
+    }
+  }
+
+  expect turns == [2, 6, 10, 14, 18, 22, 26] and noses.size > 1
+}
+
+test "the Inspector sees each kind of sneeze, from the 21st order on" {
+  (turn, order, expected) = each(
+    (19, Order.sneeze(:pip), 0),
+    (20, Order.sneeze(:pip), 1),
+    (19, Order.sneeze_at(:cook, :maud), 0),
+    (20, Order.sneeze_at(:cook, :maud), 1),
+    (17, Order.wait, 0),
+    (21, Order.wait, 1),
+  )
+  var game = Game { ..calm_game(turn), tickled: :pip }
+  _ = game.play(order)
+  expect game.sneezes_seen == expected
+}
+
+// The pairs that an event speaks of, as they were just before it.
+fn Event.pairs_named(self) -> List<Pair> {
+  match self {
+    :performed(pair, _) | :walked(pair, _) | :strayed(pair, _) => [pair]
+    :stifled(pair) | :fidgeted(pair) => [pair]
+    :handed(one, _, other) | :pilfered(one, _, other) | :restored(one, _, other) => [one, other]
+    :sneezed(sneeze) => [sneeze.sneezer]
+    :waited | :inspector_arrived => []
+  }
+}
+
+test "every event is true, and nothing moves without one" (seed: Int, orders: List<Order>) {
   var game = Game(seed)
   var heads = Map.of(Body.all, body => (body, game.house.head_on(body)))
   var rooms = Map.of(Body.all, body => (body, body.haunt))
@@ -114,6 +163,16 @@ test "nothing moves without an event to say so" (seed: Int, orders: List<Order>)
     if game.is_over() { break }
     events = game.play(order) catch _ { [] }
     for event in events {
+      expect event.pairs_named().all(pair => heads.get(pair.body) == pair.head)
+      if event is :handed(from, item, _) | :pilfered(_, item, from) {
+        expect holders.get(item) == some(some(from.body))
+      }
+
+      if event is :sneezed(sneeze) {
+        expect rooms.get(sneeze.sneezer.body) == sneeze.room
+        expect sneeze.was_alone == (rooms.count((_, room) => room == sneeze.room) == 1)
+      }
+
       match event {
         :sneezed(sneeze) => for pair in sneeze.landings { heads[pair.body] = pair.head }
         :walked(pair, room) | :strayed(pair, room) => rooms[pair.body] = room

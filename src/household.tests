@@ -89,3 +89,8 @@ test "a secret leaves with the head that heard it, and the teapot stays with the
   house.fit(listener, :colonel)
   expect house.holder(:teapot) == :maud
 }
+
+test "a task needs the thing that its story mentions" {
+  expect Task.all.filter_map(task => task.tool.map(tool => "{task.name}: {tool.name}"))
+    == ["range: matches", "parrot: toffee", "still: keys", "tea: teapot", "deeds: keys"]
+}
