@@ -22,7 +22,6 @@ pub fn advise(game: Game) -> Advice {
   open = Task.all.filter_map(task => pair_for(game, task).map(pair => (task, pair)))
   nearest = open.min_by(((_, pair)) => house.head_on(pair.body) != pair.head)
   if nearest is some((task, pair)) {
-    prove could_do(game, pair, task)
     return Advice { aim: :task(task, pair), order: step_toward(house, task, pair) }
   }
 
@@ -80,7 +79,6 @@ fn step_to_join(house: Household, head: Head, body: Body) -> Order {
     var trial = copy house
     trial.walk(sneezer, house.room_of(target))
     trial.sneeze(sneezer)
-    prove if house.is_alone(target) { trial.head_on(body) == head }
     if trial.head_on(body) == head { return :sneeze_at(sneezer, target) }
   }
 
