@@ -104,8 +104,9 @@ pub fn parse(line: Str) -> Command {
 
   verb = parts.verbs.first()
   has_thing = parts.tasks.size + parts.rooms.size + parts.items.size > 0
+  says_more = has_thing or not parts.names.is_empty() or parts.is_question
   if parts.loose_half is some(half) {
-    if verb is not none or has_thing or not parts.names.is_empty() { fail Puzzle.muddled }
+    if verb is not none or says_more { fail Puzzle.muddled }
     return :half(half)
   }
 
@@ -114,14 +115,17 @@ pub fn parse(line: Str) -> Command {
     return :order(draft)
   }
 
-  says_more = has_thing or not parts.names.is_empty() or parts.is_question
   match (verb, parts.names[..], parts.tasks.first()) {
     (some(:ask), [name], _) => :ask(name)
     (some(:look), [name], _) => :examine(name)
     (some(:look | :ask), [], some(task)) => :explain(task)
     (some(:wait | :ready | :goodbye | :quit), _, _) if says_more => fail Puzzle.muddled
     (some(bare), _, _) => :bare(bare)
-    (none, [name], _) if not has_thing => :name(name)
+    (none, [name], _) if not has_thing => if parts.is_question {
+      :examine(name)
+    } else {
+      :name(name)
+    }
     else => fail Puzzle.muddled
   }
 }

@@ -68,6 +68,7 @@ pub fn Session.reply(edit self, line: Str) -> Page {
   claim identical(@game, old @game) or Game.play returned _
   claim Game.play.calls.size <= 1
   claim every Game.play(played, _) returned _ { identical(@game, played) }
+  claim if @has_quit { parser.parse(line) returns :bare(:quit) }
 
   // An order is tried if the player gave it, and only then.
   claim before Game.play(current, order) {

@@ -32,6 +32,13 @@ test "an answer that names a pair is taken only if there is such a pair" {
   expect session.hear("cook-on-grimble").starts_with("Cook-on-Grimble takes a long, dutiful sniff.")
 }
 
+test "a question in return isn't taken for an answer" {
+  var session = Session(1)
+  _ = session.hear("cook, sneeze")
+  _ = session.hear(each("what is cook's head?", "what is the body?"))
+  expect session.game.turn == 0
+}
+
 test "another command drops the question" {
   var session = Session(1)
   for line in ["cook, sneeze", "list", "head"] { _ = session.hear(line) }
