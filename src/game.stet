@@ -270,6 +270,10 @@ fn Game.obey(edit self, order: Order) -> List<Event> {
     }
   }
 
+  claim every item: Item {
+    if not order.moves(item) { @house.holder(item) == (old @house).holder(item) }
+  }
+
   claim every body: Body {
     if order.actor() != body { @house.room_of(body) == (old @house).room_of(body) }
   }
@@ -361,6 +365,10 @@ fn Game.sneeze(edit self, body: Body, was_ordered: Bool, is_inspector_in: Bool) 
 
 // The tickle travels with the nose, but it takes a hand to hold the handkerchief.
 fn Game.give_in_to_tickle(edit self, is_inspector_in: Bool) -> Event {
+  spec carrier = (old @house).body_under(old @tickled)
+  claim (@house.head_on(carrier) == old @tickled) == ((old @house).holder(:handkerchief) == carrier)
+  claim every item: Item { @house.holder(item) == (old @house).holder(item) }
+
   body = @house.body_under(@tickled)
   @tickled = Head.all[@rng.below(5)]
   if @house.holder(:handkerchief) == body { return :stifled(@house.pair(body)) }
@@ -368,6 +376,10 @@ fn Game.give_in_to_tickle(edit self, is_inspector_in: Bool) -> Event {
 }
 
 fn Game.indulge(edit self, body: Body, busy: Body?) -> Event {
+  claim if body is not (:maud | :grimble) {
+    every item: Item { @house.holder(item) == (old @house).holder(item) }
+  }
+
   pair = @house.pair(body)
   match habits.urge(@house, body, busy) {
     :stray(room) => {
