@@ -4,6 +4,8 @@
 - Does "belongings stay with the body" forbid handing things over? It's read as a rule about
   sneezes. A thing can still change pockets by an order or a habit, and the narrator says so.
 - The spec doesn't say how the game is won. Here the Inspector marks the household out of 100.
+- Should "Cook, take the keys from Pip" ask which half of Pip? It doesn't. A thing is only in one
+  place, so it's fetched from whoever has it, even if that's neither half of Pip.
 
 ## Rules that must always hold
 1. Every body has exactly one head, and no head is ever lost or in two places.
@@ -29,4 +31,11 @@ The rules of play that HELP gives are in src/help.txt. Besides those:
 - The game ends early once every task is done and every head is home.
 - A line with an unknown word is refused whole, and leaves the narrator's question open. Any other
   command that isn't an answer drops the question.
+- So that no turn is spent on a guess, a line isn't an order if its names are the wrong way round
+  ("sneeze at Pip, Cook"), or if it has a part that the order can't use ("Cook, wait", "bake the cake
+  in the cellar").
+- A line that begins with WHAT, IS or DOES, or has ABOUT in it, is never an order or an answer.
+- "Cook's head on Pip's body" is one name, like "Cook-on-Pip". In an order or an answer, it's refused
+  unless they're together.
+- ASK and LOOK don't ask which half. ASK COOK means her head, and LOOK AT COOK shows both halves.
 - Hints cost nothing. QUIT, or the end of the input, ends the game with no report. Nothing is saved.
