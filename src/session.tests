@@ -39,6 +39,20 @@ test "a question in return isn't taken for an answer" {
   expect session.game.turn == 0
 }
 
+test "a question costs nothing, even if it doesn't begin as one" {
+  var session = Session(1)
+  _ = session.hear(
+    each(
+      "cook's body, what is in the cellar?",
+      "ask pip's body what is up the chimney",
+      "cook's body knows to sneeze",
+      "wait, what?",
+      "ready?",
+    )
+  )
+  expect session.game.turn == 0
+}
+
 test "another command drops the question" {
   var session = Session(1)
   for line in ["cook, sneeze", "list", "head"] { _ = session.hear(line) }
