@@ -95,3 +95,15 @@ fn Mention.question(self, house: Household) -> (Text, Text)? {
     else => none
   }
 }
+
+// What makes a line a question, wherever in the line it comes.
+pub type Query = what | is_ | does | about | know | knows | mark
+
+pub fn Query.put_into(self, line: Str, place: u8) -> Text {
+  var words: List<Text> = line.words().map(word => copy word)
+  words.insert(
+    Int(place) % (words.size + 1),
+    if self is :mark { "?" } else { @name.trim_suffix("_") },
+  )
+  words.join(" ")
+}

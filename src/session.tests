@@ -2,7 +2,7 @@ import ./afternoons { Stretch }
 import ./agenda { Task }
 import ./cast { Body, Fact, Item }
 import ./scenes
-import ./sentences { Sentence }
+import ./sentences { Query, Sentence }
 
 fn Session.hear(edit self, line: Str) -> Text { @reply(line).lines.join(" ") }
 
@@ -203,5 +203,27 @@ test "a drawn line gets just the questions that it needs, and then does what it 
     twin.play(edit expected, sentence.order())
     expect reply.lines == expected.lines
     expect session.game.house == twin.game.house and session.game.turn == twin.game.turn
+  }
+}
+
+// Says the line, and answers whatever the narrator asks about it.
+fn Session.insist(edit self, line: Str) {
+  _ = @reply(line)
+  while @pending is some((_, question)) {
+    _ = @reply(if question is :who { "cook's body" } else { "body" })
+  }
+}
+
+test "no order is carried out once it's made into a question" (
+  seed: Int,
+  sentence: Sentence,
+  query: Query,
+  place: u8,
+) {
+  house = Game(seed).house
+  for line in [sentence.line(house), "wait", "ready", "quit"] {
+    var session = Session(seed)
+    session.insist(query.put_into(line, place))
+    expect session.game.turn == 0 and not session.is_over()
   }
 }
