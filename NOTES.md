@@ -34,7 +34,8 @@ The rules of play that HELP gives are in src/help.txt. Besides those:
 - So that no turn is spent on a guess, a line isn't an order if its names are the wrong way round
   ("sneeze at Pip, Cook"), or if it has a part that the order can't use ("Cook, wait", "bake the cake
   in the cellar").
-- A line that begins with WHAT, IS or DOES, or has ABOUT in it, is never an order or an answer.
+- A line with a question mark, or with WHAT, IS, DOES, KNOW or ABOUT anywhere in it, is never an order
+  or an answer.
 - "Cook's head on Pip's body" is one name, like "Cook-on-Pip". In an order or an answer, it's refused
   unless they're together.
 - ASK and LOOK don't ask which half. ASK COOK means her head, and LOOK AT COOK shows both halves.

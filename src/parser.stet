@@ -89,7 +89,8 @@ fn take_apart(line: Str) -> Parts {
   }
 
   // "Ask Cook to bake" is an order, and "ask Cook about the cake" is a question.
-  parts.is_question = spellings.has("about") or spellings.first() is some("what" | "is" | "does")
+  parts.is_question = line.contains("?")
+    or spellings.any(word => word is "about" | "what" | "is" | "does" | "know" | "knows")
   is_polite_order = parts.verbs.size > 1
     or (not parts.tasks.is_empty() and not parts.is_question and spellings.first() == "ask")
   if is_polite_order { parts.verbs.retain(verb => verb is not :ask) }

@@ -31,6 +31,7 @@ test "a lone name is the actor before the verb, and the target after it" {
 test "questions aren't taken for orders" {
   expect parse(each("ask cook about the cake", "what does cook know?", "does cook know the cake"))
     == :ask(cook)
+  expect parse("ask cook what is up the chimney") == :ask(cook)
   expect parse("look at the safe") == :explain(:safe)
   expect parse("who is cook") == :examine(cook)
   expect parse("cook, teach maud to bake") == :bare(:teach)
