@@ -77,6 +77,19 @@ test "the one that something is done to isn't taken for the one who does it" {
   expect parse(line) fails :muddled
 }
 
+test "a name or a room isn't given a part that the line didn't give it" {
+  line = each(
+    "cook, tell maud to sneeze",
+    "cook, ask maud to give the keys",
+    "give the keys, cook",
+    "cook's head with maud's body, sneeze",
+    "give maud the tea",
+    "hush cook",
+    "cook, run from the cellar",
+  )
+  expect parse(line) fails :muddled
+}
+
 test "a giver can be named by the thing, and a fetch can say whom it's from" {
   expect parse("give cook's keys to maud")
     == :order(Draft { action: :give(:keys), actor: cook, target: maud })
