@@ -1,3 +1,7 @@
+import ./household { Household }
+import ./scenes
+import ./sentences { Mention }
+
 const cook = Name { member: :cook }
 const maud = Name { member: :maud }
 const cooks_head = Name { member: :cook, half: :head }
@@ -137,4 +141,29 @@ test "everyone answers to their other names" {
   (word, member) =
     each(("aunt", Head.maud), ("col", Head.colonel), ("butler", Head.grimble), ("boy", Head.pip))
   expect parse(word) == :name(Name { member })
+}
+
+fn is_order(line: Str) -> Bool {
+  (parse(line) catch _ { return false }) is :order(_)
+}
+
+test "a line isn't an order if there's no order that does what it says" (
+  one: Mention,
+  another: Mention,
+  task: Task,
+  room: Room,
+  item: Item,
+) {
+  (someone, other) = (one.words(Household()), another.words(Household()))
+  for line in [
+    "give {someone} the {task.name}",
+    "{scenes.errand(task)} with {someone}",
+    "{someone}, go from the {room.name}",
+    "{someone}, sneeze from {other}",
+    "give the {item.name}, {someone}",
+    "{someone}, ask {other} to give the {item.name}",
+    "{someone} and {other}, give the {item.name}",
+  ] {
+    expect not is_order(line)
+  }
 }

@@ -48,6 +48,22 @@ pub fn Sentence.line(self, house: Household) -> Text {
   }
 }
 
+// Other ways to say the same thing, which the narrator is free not to understand.
+pub fn Sentence.roundabout_lines(self, house: Household, bystander: Mention) -> List<Text> {
+  (actor, other) = (@actor.words(house), bystander.words(house))
+  (deed, _) = @deed.words(house)
+  (head, owner) = (house.head_on(@actor.body), @actor.body.owner)
+  [
+    "{other}, tell {actor} to {deed}",
+    "ask {other} to have {actor} {deed}",
+    "{other}, get {actor} to {deed}",
+    "get {actor} to {deed}",
+    "{deed}, {actor}",
+    "{owner.title}'s body with {head.title}'s head, {deed}",
+    "{head.title}'s head in {owner.title}'s body, {deed}",
+  ]
+}
+
 // The questions that the narrator has to ask about the line, in order, each with its answer.
 pub fn Sentence.questions(self, house: Household) -> List<(Text, Text)> {
   var all = List<(Text, Text)>()
@@ -72,7 +88,7 @@ fn Deed.words(self, house: Household) -> (Text, Text) {
   }
 }
 
-fn Mention.words(self, house: Household) -> Text {
+pub fn Mention.words(self, house: Household) -> Text {
   (head, owner) = (house.head_on(@body), @body.owner)
   match @style {
     :head_owner => head.title

@@ -2,7 +2,7 @@ import ./afternoons { Stretch }
 import ./agenda { Task }
 import ./cast { Body, Fact, Item }
 import ./scenes
-import ./sentences { Query, Sentence }
+import ./sentences { Mention, Query, Sentence }
 
 fn Session.hear(edit self, line: Str) -> Text { @reply(line).lines.join(" ") }
 
@@ -225,5 +225,24 @@ test "no order is carried out once it's made into a question" (
     var session = Session(seed)
     session.insist(query.put_into(line, place))
     expect session.game.turn == 0 and not session.is_over()
+  }
+}
+
+test "a roundabout line does what it says, or else nothing" (
+  seed: Int,
+  sentence: Sentence,
+  bystander: Mention,
+) {
+  var twin = Session(seed), expected = Page()
+  house = copy twin.game.house
+  twin.play(edit expected, sentence.order())
+  for line in sentence.roundabout_lines(house, bystander) {
+    var session = Session(seed)
+    var reply = session.reply(line)
+    for (question, answer) in sentence.questions(house) {
+      if reply.lines[0] == question { reply = session.reply(answer) }
+    }
+
+    expect session.game.turn == 0 or reply.lines == expected.lines
   }
 }
