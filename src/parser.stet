@@ -24,13 +24,25 @@ pub type Command =
 // A line is refused whole, since a guess at it could cost the player a turn.
 pub type Puzzle = unknown_word(Text) | muddled
 
-// What the word before a name says of that person's part in the order.
-type Role = unmarked | recipient | source
+// Where a name stands in the line. The deed is the first verb or task, apart from ASK.
+type Role =
+  | addressed  // COOK, sneeze
+  | partner    // Pip and COOK, swap
+  | aside      // Pip, tell COOK to sneeze, or any other name before the deed
+  | object     // give COOK the keys
+  | called     // sneeze, COOK
+  | recipient  // sneeze at COOK
+  | source     // take the keys from COOK
 
-table role_after(spelling: Str) -> Role? {
-  "at" or "to" or "on" or "with" => :recipient
-  "from"                         => :source
-  else                           => none
+// How a small word changes the role of the next name.
+table role_after(role: Role, spelling: Str) -> Role {
+  :addressed or :partner | "at" or "to" or "on" or "with" or "from" => :aside
+  :aside                 | "and"                                    => :partner
+  :object                | ","                                      => :called
+  :object or :called     | "at" or "to" or "on" or "with"           => :recipient
+  :object or :called     | "from"                                   => :source
+  :recipient             | "from"                                   => :source
+  _                      | _                                        => role
 }
 
 type Parts {
@@ -41,25 +53,31 @@ type Parts {
   rooms: List<Room> = [],
   items: List<Item> = [],
   loose_half: Half? = none,
-  is_addressed: Bool = false,  // A name comes before the last verb.
+  is_from_room: Bool = false,
   is_question: Bool = false,
 }
 
 fn take_apart(line: Str) -> Parts {
-  var parts = Parts {}, is_after_name = false, role = Role.unmarked
+  var parts = Parts {}, is_after_name = false, role = Role.addressed
   spellings = vocabulary.spellings(line)
   for at, spelling in spellings {
     word = vocabulary.meaning(spelling) else fail Puzzle.unknown_word(spelling)
-    following = spellings.get(at + 1)
+    (previous, following) = (spellings.get(at - 1), spellings.get(at + 1))
     if is_after_name and spelling == "on" { continue }
+
+    // "Get Cook to bake" and "send Pip up the chimney" are addressed to the object.
+    if word is :verb(_) | :task(_) and previous is some("to" | "up") and parts.roles == [:object] {
+      parts.roles = [:addressed]
+    }
+
     match word {
-      :member(member) if is_after_name and spellings[at - 1] == "on" => {
+      :member(member) if is_after_name and previous == "on" => {
         edit name = parts.names[parts.names.size - 1]
         name = Name { ..name, half: :head, on: member.own_body }
       }
       :member(member) => {
         // "The head on Pip" is whoever has Pip's body.
-        if parts.loose_half == :head and spellings[at - 1] == "on" { parts.loose_half = :body }
+        if parts.loose_half == :head and previous == "on" { parts.loose_half = :body }
         parts.names.push(Name { member, half: parts.loose_half.take() })
         parts.roles.push(role)
       }
@@ -71,21 +89,21 @@ fn take_apart(line: Str) -> Parts {
         if parts.loose_half is not none { fail Puzzle.muddled }
         parts.loose_half = half
       }
-      :verb(verb) => {
-        parts.verbs.push_unique(verb)
-        parts.is_addressed = not parts.names.is_empty()
-      }
+      :verb(verb) => parts.verbs.push_unique(verb)
       :task(task) => parts.tasks.push_unique(task)
-      :room(room) => parts.rooms.push_unique(room)
+      :room(room) => {
+        parts.rooms.push_unique(room)
+        if previous == "from" { parts.is_from_room = true }
+      }
       :item(item) => parts.items.push_unique(item)
-      :filler => role = role_after(spelling) else role
+      :filler => role = role_after(role, spelling)
     }
 
-    if word is not (:filler | :half(_)) { role = :unmarked }
+    if word is not (:filler | :half(_)) { role = parts.unmarked_role() }
 
     // A name goes on through "head" in "Cook's head on Pip's body".
-    is_after_name =
-      word is :member(_) or (is_after_name and word is :half(:head) and following == "on")
+    is_after_name = word is :member(_)
+      or (is_after_name and (spelling == "," or (word is :half(:head) and following == "on")))
   }
 
   // "Ask Cook to bake" is an order, and "ask Cook about the cake" is a question.
@@ -95,6 +113,12 @@ fn take_apart(line: Str) -> Parts {
     or (not parts.tasks.is_empty() and not parts.is_question and spellings.first() == "ask")
   if is_polite_order { parts.verbs.retain(verb => verb is not :ask) }
   parts
+}
+
+// The role of a name that came next, with no small word before it.
+fn Parts.unmarked_role(self) -> Role {
+  if not @tasks.is_empty() or @verbs.any(verb => verb is not :ask) { return :object }
+  if @names.is_empty() { :addressed } else { :aside }
 }
 
 pub fn parse(line: Str) -> Command {
@@ -112,7 +136,7 @@ pub fn parse(line: Str) -> Command {
   }
 
   if parts.draft(verb) is some(draft) {
-    if parts.is_question or not parts.has_roles_of(draft) { fail Puzzle.muddled }
+    if parts.is_question or not parts.has_shape_of(draft.action) { fail Puzzle.muddled }
     return :order(draft)
   }
 
@@ -164,21 +188,23 @@ fn Parts.solo(self, action: Action) -> Draft? {
 fn Parts.duet(self, action: Action) -> Draft? {
   match @names[..] {
     [] => Draft { action }
-    [actor] if @is_addressed => Draft { action, actor }
+    [actor] if @roles.first() is some(:addressed | :called) => Draft { action, actor }
     [target] => Draft { action, target }
     [actor, target] => Draft { action, actor, target }
     else => none
   }
 }
 
-// A draft takes its names in the order they came. That's wrong for "sneeze at Pip, Cook".
-fn Parts.has_roles_of(self, draft: Draft) -> Bool {
-  if draft.actor is not none and @roles.first() != :unmarked { return false }
-  match (draft.action, @roles[..]) {
-    (:give(_), [.., :source]) => false
-    (:give(_), [_, :unmarked]) => @is_addressed  // "Give Maud Pip's toffee" has the giver second.
-    // "Take the keys to Pip" is more than a fetch, so don't do half of it.
-    (:fetch(_), [.., :recipient] | [_, :unmarked]) => false
-    else => true
+// A draft takes its names in the order they came, which is right only for these shapes of line.
+fn Parts.has_shape_of(self, action: Action) -> Bool {
+  match (action, @roles[..]) {
+    (:go(_), _) if @is_from_room => false
+    (_, [] | [:addressed | :called]) => true
+    (:go(_), [:object]) => true
+    (:sneeze | :give(_), [:object | :recipient] | [:object, :recipient]) => true
+    (:sneeze | :give(_), [:addressed, :object | :called | :recipient]) => true
+    (:sneeze, [:object, :object] | [:addressed, :partner]) => true
+    (:fetch(_), [:source] | [:addressed, :source]) => true
+    else => false
   }
 }

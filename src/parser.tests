@@ -49,7 +49,7 @@ test "answers" {
 
 test "an order with a part left out isn't an order" {
   expect parse("cook, go") == :bare(:go)
-  expect parse("cook, give the keys") == :bare(:give)
+  expect parse(each("cook, give the keys", "give the keys, cook")) == :bare(:give)
 }
 
 test "a line that isn't wholly understood is refused" {
@@ -85,13 +85,22 @@ test "a name or a room isn't given a part that the line didn't give it" {
   line = each(
     "cook, tell maud to sneeze",
     "cook, ask maud to give the keys",
-    "give the keys, cook",
     "cook's head with maud's body, sneeze",
     "give maud the tea",
     "hush cook",
     "cook, run from the cellar",
   )
   expect parse(line) fails :muddled
+}
+
+test "the one who is to act can be named after the verb, or along with the other" {
+  expect parse(each("bake the cake, cook", "get cook to bake", "send cook to bake the cake"))
+    == :order(Draft { action: :perform(:cake), actor: cook })
+  expect parse("send maud up the chimney")
+    == :order(Draft { action: :perform(:chimney), actor: maud })
+  expect parse("sneeze, cook") == :order(Draft { action: :sneeze, actor: cook })
+  expect parse(each("cook and maud, swap heads", "swap cook and maud", "cook, sneeze, maud"))
+    == :order(Draft { action: :sneeze, actor: cook, target: maud })
 }
 
 test "a giver can be named by the thing, and a fetch can say whom it's from" {
@@ -103,9 +112,11 @@ test "a giver can be named by the thing, and a fetch can say whom it's from" {
 
 test "a name of several words is one name" {
   expect parse("Auntie Maud") == :name(maud)
-  expect parse("Grimble the butler") == :name(Name { member: :grimble })
+  expect parse(each("Grimble the butler", "Grimble, the butler"))
+    == :name(Name { member: :grimble })
   expect parse("the head on Aunt Maud") == :name(mauds_body)
   expect parse("Cook's head on the Colonel's body") == :name(Name { ..cooks_head, on: :colonel })
+  expect parse("Cook's head, on Pip's body") == :name(Name { ..cooks_head, on: :pip })
   expect parse("fetch the tea pot") == :order(Draft { action: :fetch(:teapot) })
 }
 

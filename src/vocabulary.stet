@@ -67,7 +67,7 @@ table item_words(item: Item) -> Str {
 
 const filler = """
   a about an and at does down from have heads her his in into is make of on open pepper please tell
-  to up what with you
+  to up what with you ,
   """
 
 fn synonyms() -> List<(Word, Text)> {
@@ -99,14 +99,21 @@ const phrases = [
   ("aunt maud", "maud"),
   ("auntie maud", "maud"),
   ("grimble butler", "grimble"),
+  ("grimble , butler", "grimble"),
+  (", on ", "on "),
   ("tea pot", "teapot"),
 ]
 
-// Anything but a letter or a digit parts two words, and "the Colonel's" is just "colonel".
+// Anything but a letter or a digit parts two words, and "the Colonel's" is just "colonel". A pause
+// of any length is spelled ",".
 pub fn spellings(line: Str) -> List<Text> {
   var plain = ""
   for char in unicode.lower(line).chars {
-    plain.push_char(if unicode.is_letter(char) or char.is_digit() { char } else { ' ' })
+    if char is ',' | ':' | ';' | '.' | '!' {
+      plain.add(" , ")
+    } else {
+      plain.push_char(if unicode.is_letter(char) or char.is_digit() { char } else { ' ' })
+    }
   }
 
   plain = plain.words().filter(word => word != "s" and word != "the").join(" ")
