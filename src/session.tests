@@ -53,6 +53,17 @@ test "a question costs nothing, even if it doesn't begin as one" {
   expect session.game.turn == 0
 }
 
+test "a thing is taken only from the one who was named" {
+  (source, expected) = each(
+    ("pip", "Which half of Pip do you mean?"),
+    ("pip's body", "Maud-on-Pip tries every pocket, and finds no keys."),
+    ("cook-on-maud", "Cook's head isn't on Aunt Maud's body. Do keep up."),
+  )
+  var session = Session(1)
+  expect session.hear("cook's body, take the keys from {source}").starts_with(expected)
+  expect session.game.turn == 0
+}
+
 test "another command drops the question" {
   var session = Session(1)
   for line in ["cook, sneeze", "list", "head"] { _ = session.hear(line) }
