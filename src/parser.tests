@@ -178,3 +178,21 @@ test "a line isn't an order if there's no order that does what it says" (
     expect not is_order(line)
   }
 }
+
+test "an order keeps everyone that its line names" (one: Mention, another: Mention, item: Item) {
+  (someone, other) = (one.words(Household()), another.words(Household()))
+  for verb in Verb.all {
+    deed = verb.name
+    for link in ["", "at", "to", "from", "with"] {
+      for (line, named) in [
+        ("{deed} {link} {other}", 1),
+        ("{deed} the {item.name} {link} {other}", 1),
+        ("{someone}, {deed} {link} {other}", 2),
+        ("{someone}, {deed} the {item.name} {link} {other}", 2),
+      ] {
+        :order(draft) = (parse(line) catch _ { continue }) else continue
+        expect [draft.actor, draft.target].count(name => name is not none) == named
+      }
+    }
+  }
+}
