@@ -4,8 +4,6 @@
 - Does "belongings stay with the body" forbid handing things over? It's read as a rule about
   sneezes. A thing can still change pockets by an order or a habit, and the narrator says so.
 - The spec doesn't say how the game is won. Here the Inspector marks the household out of 100.
-- Should "Cook, take the keys from Pip" ask which half of Pip? It doesn't. A thing is only in one
-  place, so it's fetched from whoever has it, even if that's neither half of Pip.
 
 ## Rules that must always hold
 1. Every body has exactly one head, and no head is ever lost or in two places.
@@ -38,5 +36,6 @@ The rules of play that HELP gives are in src/help.txt. Besides those:
   or an answer.
 - "Cook's head on Pip's body" is one name, like "Cook-on-Pip". In an order or an answer, it's refused
   unless they're together.
+- "Take the keys from Pip" is refused unless that Pip has them. With no name, they come from whoever does.
 - ASK and LOOK don't ask which half. ASK COOK means her head, and LOOK AT COOK shows both halves.
 - Hints cost nothing. QUIT, or the end of the input, ends the game with no report. Nothing is saved.

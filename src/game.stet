@@ -20,6 +20,7 @@ pub type Order =
   | sneeze_at(Body, Body)
   | give(Body, Item, Body)
   | fetch(Body, Item)
+  | fetch_from(Body, Item, Body)
   | wait
   | let_in
   | show_out
@@ -27,14 +28,14 @@ pub type Order =
 fn Order.actor(self) -> Body? {
   match self {
     :perform(body, _) | :go(body, _) | :sneeze(body) | :sneeze_at(body, _) => body
-    :give(body, _, _) | :fetch(body, _) => body
+    :give(body, _, _) | :fetch(body, _) | :fetch_from(body, _, _) => body
     :wait | :let_in | :show_out => none
   }
 }
 
 spec fn Order.moves(self, item: Item) -> Bool {
   match self {
-    :give(_, named, _) | :fetch(_, named) => named == item
+    :give(_, named, _) | :fetch(_, named) | :fetch_from(_, named, _) => named == item
     :perform(_, :safe) => item is :teapot
     else => false
   }
@@ -129,6 +130,7 @@ pub spec fn Game.allows(self, order: Order) -> Bool {
     :sneeze_at(body, target) => body != target
     :give(body, item, to) => @house.holder(item) == body and body != to
     :fetch(body, item) => @house.holder(item) is some(from) and from != body
+    :fetch_from(body, item, from) => @house.holder(item) == from and from != body
     :let_in => @turn < 20
     :show_out => @turn >= 20
   }
@@ -146,10 +148,12 @@ spec fn Game.bears_out(self, order: Order, refusal: Refusal) -> Bool {
     (:go(body, room), :already_there(pair, named)) =>
       pair == @house.pair(body) and named == room and @house.room_of(body) == room
     (:sneeze_at(body, target), :same_person(pair)) => pair == @house.pair(body) and body == target
-    (:give(body, item, _), :not_holding(pair, named)) =>
+    (:give(body, item, _) | :fetch_from(_, item, body), :not_holding(pair, named)) =>
       pair == @house.pair(body) and named == item and @house.holder(item) != body
-    (:give(_, item, body) | :fetch(body, item), :already_holding(pair, named)) =>
-      pair == @house.pair(body) and named == item and @house.holder(item) == body
+    (
+      :give(_, item, body) | :fetch(body, item) | :fetch_from(body, item, _),
+      :already_holding(pair, named),
+    ) => pair == @house.pair(body) and named == item and @house.holder(item) == body
     (:fetch(_, item), :locked_away(named)) => named == item and @house.holder(item) is none
     (:let_in, :inspector_here) => @turn >= 20
     (:show_out, :inspector_not_here) => @turn < 20
@@ -265,7 +269,7 @@ fn Game.obey(edit self, order: Order) -> List<Event> {
       :sneeze_at(body, target) => @house.room_of(body) == (old @house).room_of(target)
       :give(body, item, to) =>
         @house.holder(item) == to and @house.room_of(body) == (old @house).room_of(to)
-      :fetch(body, item) => @house.holder(item) == body
+      :fetch(body, item) | :fetch_from(body, item, _) => @house.holder(item) == body
       :sneeze(_) | :wait | :let_in | :show_out => true
     }
   }
@@ -298,10 +302,9 @@ fn Game.obey(edit self, order: Order) -> List<Event> {
     }
     :fetch(body, item) => {
       from = @house.holder(item) else fail Refusal.locked_away(item)
-      if body == from { fail Refusal.already_holding(@house.pair(body), item) }
-      approach = @walk(body, @house.room_of(from))
-      approach + [@hand_over(from, item, body)]
+      @fetch(body, item, from)
     }
+    :fetch_from(body, item, from) => @fetch(body, item, from)
     :wait => [:waited]
     :let_in => if @is_teatime() { fail Refusal.inspector_here } else { [] }
     :show_out => if @is_teatime() { [] } else { fail Refusal.inspector_not_here }
@@ -314,6 +317,13 @@ fn Game.perform(edit self, body: Body, task: Task) -> Event {
   if task.kind is :request and not @is_teatime() { fail Refusal.inspector_not_here }
   if @house.attempt(body, task) is some(missing) { fail Refusal.unfit(pair, task, missing) }
   :performed(pair, task)
+}
+
+fn Game.fetch(edit self, body: Body, item: Item, from: Body) -> List<Event> {
+  if @house.holder(item) != from { fail Refusal.not_holding(@house.pair(from), item) }
+  if body == from { fail Refusal.already_holding(@house.pair(body), item) }
+  approach = @walk(body, @house.room_of(from))
+  approach + [@hand_over(from, item, body)]
 }
 
 // There's nothing to report if the body is in that room already.

@@ -24,6 +24,10 @@ test "a giver goes to the receiver, and a fetcher to the holder" {
   expect game.house.holder(:toffee) == :cook and game.house.room_of(:pip) == :kitchen
   _ = game.play(:fetch(:colonel, :keys))
   expect game.house.holder(:keys) == :colonel and game.house.room_of(:colonel) == :hall
+
+  game = calm_game()
+  _ = game.play(:fetch_from(:cook, :keys, :grimble))
+  expect game.house.holder(:keys) == :cook and game.house.room_of(:cook) == :hall
 }
 
 test "orders that make no sense are refused, and take no time" {
@@ -33,6 +37,7 @@ test "orders that make no sense are refused, and take no time" {
   expect game.play(:give(:cook, :keys, :pip)) fails :not_holding(_, _)
   expect game.play(:give(:pip, :toffee, :pip)) fails :already_holding(_, _)
   expect game.play(:fetch(:pip, :toffee)) fails :already_holding(_, _)
+  expect game.play(:fetch_from(:pip, :keys, :cook)) fails :not_holding(_, _)
   expect game.play(:fetch(:pip, :teapot)) fails :locked_away(:teapot)
   expect game.play(:perform(:pip, :chimney)) fails :unfit(_, _, _)
   expect game.play(:perform(:pip, :spectacles)) fails :inspector_not_here

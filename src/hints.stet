@@ -28,6 +28,8 @@ fn spoken(house: Household, order: Order) -> Text {
     :sneeze_at(body, target) => "{address(house, body)}, sneeze at {address(house, target)}"
     :give(body, item, to) => "{address(house, body)}, give the {item.name} to {address(house, to)}"
     :fetch(body, item) => "{address(house, body)}, fetch the {item.name}"
+    :fetch_from(body, item, from) =>
+      "{address(house, body)}, fetch the {item.name} from {address(house, from)}"
     :wait => "wait"
     :let_in => "ready"
     :show_out => "goodbye"

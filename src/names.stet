@@ -41,7 +41,11 @@ pub spec fn spells_out(house: Household, draft: Draft, order: Order) -> Bool {
   match order {
     :perform(actor, task) => draft.action == :perform(task) and picks_out(house, draft.actor, actor)
     :go(actor, room) => draft.action == :go(room) and picks_out(house, draft.actor, actor)
-    :fetch(actor, item) => draft.action == :fetch(item) and picks_out(house, draft.actor, actor)
+    :fetch(actor, item) =>
+      draft.action == :fetch(item) and picks_out(house, draft.actor, actor) and draft.target is none
+    :fetch_from(actor, item, target) => draft.action == :fetch(item)
+      and picks_out(house, draft.actor, actor)
+      and picks_out(house, draft.target, target)
     :sneeze(actor) =>
       draft.action is :sneeze and picks_out(house, draft.actor, actor) and draft.target is none
     :sneeze_at(actor, target) => draft.action is :sneeze
@@ -108,7 +112,8 @@ pub fn resolve(house: Household, draft: Draft) -> Order {
   match draft.action {
     :perform(task) => :perform(actor, task)
     :go(room) => :go(actor, room)
-    :fetch(item) => :fetch(actor, item)
+    :fetch(item) if draft.target is none => :fetch(actor, item)
+    :fetch(item) => :fetch_from(actor, item, identify_or_ask(house, draft.target))
     :give(item) => :give(actor, item, identify_or_ask(house, draft.target))
     :sneeze if draft.target is none => :sneeze(actor)
     :sneeze => :sneeze_at(actor, identify_or_ask(house, draft.target))

@@ -9,7 +9,7 @@ pub data Name { member: Head, half: Half? = none, on: Body? = none }
 
 pub type Action = perform(Task) | go(Room) | sneeze | give(Item) | fetch(Item)
 
-// An order that may not yet say who is meant. Only a sneeze or a gift has a target.
+// An order that may not yet say who is meant. Only a sneeze, a gift or a fetch has a target.
 pub data Draft { action: Action, actor: Name? = none, target: Name? = none }
 
 pub type Command =
@@ -170,8 +170,7 @@ fn Parts.draft(self, verb: Verb?) -> Draft? {
       gift = try @duet(:give(try @items.first()))
       if gift.target is none { none } else { gift }
     }
-    // A thing is only in one place, so it doesn't matter whom it's said to be taken from.
-    some(:fetch) => Draft { ..try @duet(:fetch(try @items.first())), target: none }
+    some(:fetch) => @duet(:fetch(try @items.first()))
     else => none
   }
 }

@@ -28,7 +28,7 @@ test "a lone name is the actor before the verb, and the target after it" {
   expect parse("sneeze at cook") == :order(Draft { action: :sneeze, target: cook })
   expect parse("give maud the hanky")
     == :order(Draft { action: :give(:handkerchief), target: maud })
-  expect parse("take the keys from maud") == :order(Draft { action: :fetch(:keys) })
+  expect parse("take the keys from maud") == :order(Draft { action: :fetch(:keys), target: maud })
   expect parse("send maud to the hall") == :order(Draft { action: :go(:hall), actor: maud })
 }
 
@@ -107,7 +107,7 @@ test "a giver can be named by the thing, and a fetch can say whom it's from" {
   expect parse("give cook's keys to maud")
     == :order(Draft { action: :give(:keys), actor: cook, target: maud })
   expect parse("cook, take the keys from maud")
-    == :order(Draft { action: :fetch(:keys), actor: cook })
+    == :order(Draft { action: :fetch(:keys), actor: cook, target: maud })
 }
 
 test "a name of several words is one name" {

@@ -17,6 +17,7 @@ pub type Deed =
   | sneeze_at(Mention)
   | give(Item, Mention)
   | fetch(Item)
+  | fetch_from(Item, Mention)
 
 pub type Manner = plain | terse | polite | shouted | to_nobody
 pub data Sentence { actor: Mention, deed: Deed, manner: Manner }
@@ -30,6 +31,7 @@ pub fn Sentence.order(self) -> Order {
     :sneeze_at(target) => :sneeze_at(actor, target.body)
     :give(item, target) => :give(actor, item, target.body)
     :fetch(item) => :fetch(actor, item)
+    :fetch_from(item, target) => :fetch_from(actor, item, target.body)
   }
 }
 
@@ -69,7 +71,8 @@ pub fn Sentence.questions(self, house: Household) -> List<(Text, Text)> {
   var all = List<(Text, Text)>()
   if @is_unaddressed() { all.push(("Who is to do that?", @actor.words(house))) }
   if @actor.question(house) is some(asked) { all.push(asked) }
-  if @deed is :sneeze_at(target) | :give(_, target) and target.question(house) is some(asked) {
+  if @deed is :sneeze_at(target) | :give(_, target) | :fetch_from(_, target)
+      and target.question(house) is some(asked) {
     all.push(asked)
   }
 
@@ -85,6 +88,10 @@ fn Deed.words(self, house: Household) -> (Text, Text) {
     :give(item, target) =>
       ("hand the {item.name} to {target.words(house)}", "give {target.words(house)} {item.name}")
     :fetch(item) => ("fetch the {item.name}", "get {item.name}")
+    :fetch_from(item, target) => (
+      "take the {item.name} from {target.words(house)}",
+      "get {item.name} from {target.words(house)}",
+    )
   }
 }
 
