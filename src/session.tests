@@ -16,6 +16,20 @@ test "an unclear name is asked about, and nothing happens until the answer" {
   expect session.game.turn == 1 and session.game.house.room_of(:cook) == :parlour
 }
 
+test "heading somewhere doesn't say which half" {
+  var session = Session(1)
+  expect session.hear("cook, head to the cellar").starts_with("Which half of Cook do you mean?")
+  expect session.hear("body").starts_with("Pip-on-Cook bustles to the cellar.")
+}
+
+test "a half that's said of one person isn't given to another" {
+  var session = Session(1)
+  _ = session.hear(
+    each("pip's head's body, sneeze at maud", "cook's body, head to maud and sneeze")
+  )
+  expect session.game.turn == 0
+}
+
 test "an order to nobody asks who, and then which half" {
   var session = Session(1)
   expect session.hear("open the safe") == "Who is to do that?"
