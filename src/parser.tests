@@ -196,3 +196,29 @@ test "an order keeps everyone that its line names" (one: Mention, another: Menti
     }
   }
 }
+
+test "a name has a half only if the line says that half of it" (
+  member: Head,
+  other: Mention,
+  half: Half,
+  room: Room,
+) {
+  someone = other.words(Household())
+  for way in ["to", "into", "up to", "down to", "on to"] {
+    for pause in [",", ":", "!"] {
+      expect parse("{member.name}{pause} head {way} the {room.name}")
+        == :order(Draft { action: :go(room), actor: Name { member } })
+    }
+  }
+
+  for line in [
+    "{someone}, {half.name} to {member.name} and sneeze",
+    "{someone}, swap {half.name} with {member.name}",
+    "{someone}'s {half.name}, sneeze on {member.name}",
+    "{someone}'s {half.name}, give {member.name} the keys",
+    "{someone}'s {half.name}, take the keys from {member.name}",
+  ] {
+    :order(draft) = (parse(line) catch _ { continue }) else continue
+    expect draft.target == Name { member }
+  }
+}
