@@ -76,6 +76,10 @@ fn take_apart(line: Str) -> Parts {
         name = Name { ..name, half: :head, on: member.own_body }
       }
       :member(member) => {
+        if parts.loose_half is not none and not is_after_half(spellings[..at]) {
+          fail Puzzle.muddled
+        }
+
         // "The head on Pip" is whoever has Pip's body.
         if parts.loose_half == :head and previous == "on" { parts.loose_half = :body }
         parts.names.push(Name { member, half: parts.loose_half.take() })
@@ -113,6 +117,12 @@ fn take_apart(line: Str) -> Parts {
     or (not parts.tasks.is_empty() and not parts.is_question and spellings.first() == "ask")
   if is_polite_order { parts.verbs.retain(verb => verb is not :ask) }
   parts
+}
+
+// Whether a half leads straight up to the next name, as in "the head of Cook".
+fn is_after_half(before: [Text]) -> Bool {
+  nearest = before.last_where(spelling => spelling is not ("of" | "on")) else return false
+  vocabulary.meaning(nearest) is some(:half(_))
 }
 
 // The role of a name that came next, with no small word before it.

@@ -118,6 +118,12 @@ pub fn spellings(line: Str) -> List<Text> {
 
   plain = plain.words().filter(word => word != "s" and word != "the").join(" ")
   for (phrase, word) in phrases { plain = plain.replace(phrase, word) }
+
+  // In "Cook, head to the hall", HEAD doesn't say which half.
+  for way in ["to", "into", "in", "up", "down", "on to"] {
+    plain = plain.replace(", head {way} ", ", go {way} ")
+  }
+
   plain.words().map(word => copy word)
 }
 
