@@ -24,3 +24,10 @@ test "a hint names the head and the body that a task takes" {
     "  PIP'S BODY, UNBLOCK THE CHIMNEY",
   ]
 }
+
+test "the last hint doesn't warn of a sneeze that won't come" {
+  var page = Page(), game = Game(2)
+  for _ in 0..29 { _ = game.play(:wait) }
+  give(edit page, game)
+  expect not page.lines[0].contains("about to sneeze")
+}
