@@ -1,3 +1,4 @@
+import ./afternoons { Stretch }
 import ./marks
 
 test "advice is never refused" (seed: Int, blunders: List<Order>) {
@@ -25,4 +26,32 @@ test "a chore that's done during tea earns half marks" {
   }
 
   expect marks.for_task(game, :chimney) == 5 and marks.for_task(game, :range) == 0
+}
+
+test "a sneeze that the adviser warns of would come" (seed: Int, stretches: List<Stretch>) {
+  var game = afternoons.unfinished(seed, stretches)
+  while not game.is_over() {
+    is_warned = advise(game).aim is :stifling
+    events = game.play(:wait)
+    if is_warned { expect events.any(event => event is :sneezed(_)) }
+  }
+}
+
+test "no last order earns more than the one that's advised" (
+  seed: Int,
+  stretches: List<Stretch>,
+  others: List<Order>,
+) {
+  for start in afternoons.states(seed, stretches).last_items(3) {
+    var game = copy start
+    while game.turn < 29 and not game.is_over() { _ = game.play(:wait) }
+    if game.is_over() { continue }
+    var advised = copy game
+    _ = advised.play(advise(game).order)
+    for order in others {
+      var other = copy game
+      _ = other.play(order) catch _ { continue }
+      expect marks.total(other) <= marks.total(advised)
+    }
+  }
 }
