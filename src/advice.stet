@@ -2,14 +2,19 @@
 // plans for the tickle and the habits can do better.
 import ./agenda { Task, prerequisite }
 import ./cast { Body, Head, Pair, Room }
-import ./game { Game, Order }
+import ./game { Game, Order, last_turn }
 import ./household { Household }
+import ./marks
 
-pub type Aim = task(Task, Pair) | reunion(Head) | stifling | nothing_left
+pub type Aim = task(Task, Pair) | reunion(Head) | stifling | nothing_left | last_order
 pub data Advice { aim: Aim, order: Order }
 
 pub fn advise(game: Game) -> Advice {
   claim game.allows(result.order)
+
+  if game.turn == last_turn - 1 {
+    return Advice { aim: :last_order, order: best_last_order(game) }
+  }
 
   house = game.house
   tickled = house.body_under(game.tickled)
@@ -30,6 +35,29 @@ pub fn advise(game: Game) -> Advice {
   }
 
   Advice { aim: :nothing_left, order: if game.is_teatime() { :show_out } else { :let_in } }
+}
+
+// Nothing comes after the last order, not even a tickle, so all that counts is what it earns.
+fn best_last_order(game: Game) -> Order {
+  proved require game.turn == last_turn - 1
+
+  claim game.allows(result)
+
+  var best = Order.show_out, most = marks.total(game)
+  for order in Body.all.flat_map(orders_that_could_earn) {
+    earned = marks.total(game.preview(order) else continue)
+    if earned > most { (best, most) = (order, earned) }
+  }
+
+  best
+}
+
+fn orders_that_could_earn(body: Body) -> List<Order> {
+  Task.all.map(task => Order.perform(body, task)) + Body.all.map(other => if other == body {
+    Order.sneeze(body)
+  } else {
+    :sneeze_at(body, other)
+  })
 }
 
 // Whether the pair could do the task now, once it was put together and given the tool.

@@ -260,6 +260,15 @@ pub fn Game.play(edit self, order: Order) -> List<Event> {
   events
 }
 
+// The game as the order itself would leave it, before any time passes. It's none for a refusal.
+pub fn Game.preview(self, order: Order) -> Game? {
+  claim (result is not none) == @allows(order)
+
+  var trial = copy self
+  _ = trial.obey(order) catch _ { return none }
+  trial
+}
+
 fn Game.obey(edit self, order: Order) -> List<Event> {
   // The body that's told is the one that goes, and the thing ends up where it was meant to.
   claim if succeeds {

@@ -13,6 +13,7 @@ pub fn give(edit page: Page, game: Game) {
       "To {scenes.errand(task)} takes {head_name(pair.head)} on {body_name(pair.body)}. Try:"
     :reunion(head) => "{head_name(head)} ought to be on its own shoulders. Try:"
     :stifling => "{head_name(game.tickled)} is about to sneeze during tea. Try:"
+    :last_order => "There is time for one more order, and none would earn more than this. Try:"
     :nothing_left => "There is nothing left to do but smile. Try:"
   })
 
