@@ -193,6 +193,11 @@ test "ASK and LOOK tell of the named person's own halves, wherever those are" (
   expect session.hear("ask") == Head.all.map(head => session.hear("ask {head.name}")).join(" ")
 }
 
+test "the head on a body can be asked what it knows" {
+  var session = Session(1)
+  expect session.hear("ask the head on cook's body").starts_with("Pip's head knows")
+}
+
 test "what HELP says takes no time takes none" {
   (line, expected) = each(
     ("look", "POCKETS"),
