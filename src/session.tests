@@ -198,6 +198,25 @@ test "the head on a body can be asked what it knows" {
   expect session.hear("ask the head on cook's body").starts_with("Pip's head knows")
 }
 
+test "a head is the same head, however it's named" (seed: Int, stretches: List<Stretch>) {
+  var session = partway(seed, stretches)
+  for body in Body.all {
+    (head, owner) = (session.game.house.head_on(body), body.owner)
+    expected = session.hear("ask {head.name}'s head")
+    for name in [
+      "the head of {head.title}",
+      "{head.title}'s head on {owner.title}'s body",
+      "the head on {owner.title}",
+      "the head on {owner.title}'s body",
+      "the head of {owner.title}'s body",
+    ] {
+      for line in ["ask {name}", "look at {name}", "what does {name} know?", name] {
+        expect session.hear(line) == expected
+      }
+    }
+  }
+}
+
 test "what HELP says takes no time takes none" {
   (line, expected) = each(
     ("look", "POCKETS"),
