@@ -38,5 +38,6 @@ The rules of play that HELP gives are in src/help.txt. Besides those:
   unless they're together.
 - "Take the keys from Pip" is refused unless that Pip has them. With no name, they come from whoever does.
 - ASK and LOOK don't ask which half. ASK COOK means her head, and LOOK AT COOK shows both halves.
+  "The head on Cook" is whichever head her body has, and LOOK AT COOK-ON-PIP tells only of the head.
 - Hints cost nothing. The hint for the 30th order is the one that earns most, or else GOODBYE.
 - QUIT, or the end of the input, ends the game with no report. Nothing is saved.

@@ -4,8 +4,14 @@ import ./cast { Body, Head, Item, Room }
 import ./vocabulary { Half, Verb }
 
 // A member of the household, and the half of them that's meant, if the player said. The narrator's
-// "Cook-on-Pip" is Cook's head, with the body that it's said to be `on`.
-pub data Name { member: Head, half: Half? = none, on: Body? = none }
+// "Cook-on-Pip" is Cook's head, with the body that it's said to be `on`. "The head on Pip" goes by
+// Pip's body, but it `means_wearer`.
+pub data Name { member: Head, half: Half? = none, on: Body? = none, means_wearer: Bool = false }
+
+// A head that's said to be on a body, or of one, is whichever head that body wears.
+fn Name.with_half(self, half: Half) -> Name {
+  Name { ..self, half, means_wearer: half is :body and (@means_wearer or @half == :head) }
+}
 
 pub type Action = perform(Task) | go(Room) | sneeze | give(Item) | fetch(Item)
 
@@ -80,14 +86,15 @@ fn take_apart(line: Str) -> Parts {
           fail Puzzle.muddled
         }
 
-        // "The head on Pip" is whoever has Pip's body.
-        if parts.loose_half == :head and previous == "on" { parts.loose_half = :body }
-        parts.names.push(Name { member, half: parts.loose_half.take() })
+        name = Name { member, half: parts.loose_half.take() }
+        parts.names.push(
+          if name.half == :head and previous == "on" { name.with_half(:body) } else { name }
+        )
         parts.roles.push(role)
       }
       :half(half) if is_after_name and following != "of" => {
         edit name = parts.names[parts.names.size - 1]
-        if name.on is none { name.half = half }
+        if name.on is none { name = name.with_half(half) }
       }
       :half(half) => {
         if parts.loose_half is not none { fail Puzzle.muddled }

@@ -114,7 +114,7 @@ test "a name of several words is one name" {
   expect parse("Auntie Maud") == :name(maud)
   expect parse(each("Grimble the butler", "Grimble, the butler"))
     == :name(Name { member: :grimble })
-  expect parse("the head on Aunt Maud") == :name(mauds_body)
+  expect parse("the head on Aunt Maud") == :name(Name { ..mauds_body, means_wearer: true })
   expect parse("Cook's head on the Colonel's body") == :name(Name { ..cooks_head, on: :colonel })
   expect parse("Cook's head, on Pip's body") == :name(Name { ..cooks_head, on: :pip })
   expect parse("fetch the tea pot") == :order(Draft { action: :fetch(:teapot) })

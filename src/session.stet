@@ -100,6 +100,8 @@ pub fn Session.reply(edit self, line: Str) -> Page {
       @consider(edit page, names.with_answer(@game.house, draft, name))
     (:half(_), some((draft, :who))) => @consider(edit page, draft)
     (:half(_), none) => page.say("Whose? There are five of those about.")
+    (:name(name) | :examine(name) | :ask(name), _) if name.means_wearer =>
+      views.knowledge(edit page, @game.house, @game.house.head_on(name.member.own_body))
     (:name(name) | :examine(name), _) => {
       if name.half != :body { views.knowledge(edit page, @game.house, name.member) }
       if name.half != :head { views.physique(edit page, @game.house, name.member.own_body) }
