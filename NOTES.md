@@ -4,6 +4,12 @@
 - Does "belongings stay with the body" forbid handing things over? It's read as a rule about
   sneezes. A thing can still change pockets by an order or a habit, and the narrator says so.
 - The spec doesn't say how the game is won. Here the Inspector marks the household out of 100.
+- Should a task need its verb? Any one of its words orders it, as in COOK H CAKE, so "go to the safe"
+  opens it and "hide the keys" hides the still. That only costs a turn if the task gets done.
+- Should "cook head to the hall", with no comma, ask which half? It's read as Cook's head, like
+  COOK H HALL. With a comma after the name, it asks.
+- Should hints watch the clock? Before the 30th order they don't, so a player who is behind can be
+  told to sneeze towards a task that there's no time for, and end with less than GOODBYE would give.
 
 ## Rules that must always hold
 1. Every body has exactly one head, and no head is ever lost or in two places.
@@ -27,8 +33,8 @@ The rules of play that HELP gives are in src/help.txt. Besides those:
 - The handkerchief doesn't stifle a sneeze that was ordered.
 - The Inspector sees a sneeze if any head lands in the parlour. Marks can go below zero.
 - The game ends early once every task is done and every head is home.
-- A line with an unknown word is refused whole, and leaves the narrator's question open. Any other
-  command that isn't an answer drops the question.
+- A line with an unknown word is refused whole. It leaves the narrator's question open, as does one
+  that gets blank looks. Any other command that isn't an answer drops the question.
 - So that no turn is spent on a guess, a line isn't an order if its names are the wrong way round
   ("sneeze at Pip, Cook"), if it's passed on ("Cook, tell Pip to sneeze"), or if it has a part that
   the order can't use ("Cook, wait", "bake the cake in the cellar", "go from the hall").
@@ -36,7 +42,8 @@ The rules of play that HELP gives are in src/help.txt. Besides those:
   or an answer.
 - "Cook's head on Pip's body" is one name, like "Cook-on-Pip". In an order or an answer, it's refused
   unless they're together.
-- "Take the keys from Pip" is refused unless that Pip has them. With no name, they come from whoever does.
+- "Take the keys from Pip" is refused unless the Pip who's meant has them. "Take the keys" gets them
+  from whoever does.
 - ASK and LOOK don't ask which half. ASK COOK means her head, and LOOK AT COOK shows both halves.
   "The head on Cook" is whichever head her body has, and LOOK AT COOK-ON-PIP tells only of the head.
 - Hints cost nothing. The hint for the 30th order is the one that earns most, or else GOODBYE.
