@@ -1,20 +1,13 @@
 # Notes
 
 ## Open questions
-- Does "belongings stay with the body" forbid handing things over? It's read as a rule about
-  sneezes. A thing can still change pockets by an order or a habit, and the narrator says so.
-- The spec doesn't say how the game is won. Here the Inspector marks the household out of 100.
-- Should a task need its verb? Any one of its words orders it, as in COOK H CAKE, so "go to the safe"
-  opens it and "hide the keys" hides the still. That only costs a turn if the task gets done.
-- Should "cook head to the hall", with no comma, ask which half? It's read as Cook's head, like
-  COOK H HALL. With a comma after the name, it asks.
 - Should hints watch the clock? Before the 30th order they don't, so a player who is behind can be
   told to sneeze towards a task that there's no time for, and end with less than GOODBYE would give.
 
 ## Rules that must always hold
 1. Every body has exactly one head, and no head is ever lost or in two places.
 2. Heads change places at every sneeze.
-3. What a head knows goes with it, and what's in a body's pockets stays behind.
+3. At a sneeze, what a head knows goes with it, and what's in a body's pockets stays behind.
 4. A task gets done only by a head that knows how, on a body that is able.
 5. A refusal tells me truly what is missing, and costs me nothing.
 6. When a name could mean two people, I'm asked which half. The narrator never guesses.
@@ -22,6 +15,8 @@
 
 ## Other rules
 The rules of play that HELP gives are in src/help.txt. Besides those:
+- The game is won by the Inspector's marks.
+- Orders and habits may move things from one body's pockets to another's, and the narrator says so.
 - Nobody starts with their own head. The seed decides the opening shuffle and whose nose tickles.
 - Every chore needs a mismatched pair, and every request at tea needs someone in one piece.
 - Some tasks also need a thing in that body's pockets, or another task done first.
