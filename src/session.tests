@@ -1,6 +1,7 @@
 import ./afternoons { Stretch }
 import ./agenda { Task }
 import ./cast { Body, Fact, Item }
+import ./marks
 import ./scenes
 import ./sentences { Mention, Query, Sentence }
 
@@ -128,14 +129,46 @@ test "any text gets a reply that's safe to print" (line: Text) {
   expect not session.hear(line).char_list().any(char => char.is_unsafe_to_print())
 }
 
-test "typing what the hints say plays a whole game" {
-  var session = Session(1), last_reply = ""
-  while not session.is_over() {
-    suggestion = session.reply("hint").lines.last() else panic("a hint isn't empty")
-    last_reply = session.hear(suggestion)
+// Types what each hint says until the game is over, and returns the last reply.
+fn Session.follow_hints(edit self) -> Text {
+  var last_reply = ""
+  while not @is_over() {
+    suggestion = @reply("hint").lines.last() else panic("a hint isn't empty")
+    last_reply = @hear(suggestion)
   }
 
-  expect last_reply.contains("A MODEL HOUSEHOLD")
+  last_reply
+}
+
+test "typing what the hints say plays a whole game" {
+  var session = Session(1)
+  expect session.follow_hints().contains("A MODEL HOUSEHOLD")
+}
+
+// A slash parts the lines that have been typed.
+fn after_typing(seed: Int, lines: Str) -> Session {
+  var session = Session(seed)
+  for line in lines.split('/') { _ = session.reply(line) }
+  session
+}
+
+test "hints don't turn a pass into a failure" {
+  var session = after_typing(
+    6,
+    "pip b chimney / colonel b fetch keys / colonel b sneeze cook b / cook b fetch matches / "
+      + "cook b range / maud b sneeze colonel b / colonel b go parlour / cook b sneeze colonel b / "
+      + "colonel b cake / ready / wait / wait / colonel b armchair / grimble b fetch keys / "
+      + "grimble b deeds / cook b crumpets / pip b spectacles / grimble b go study",
+  )
+  expect session.hear("look").contains("4:24") and marks.total(session.game) == 60
+  expect session.follow_hints().contains("PASSED")
+}
+
+test "hints make something of a tea that nothing is ready for" {
+  (lines, least) = each(("ready / wait / wait / wait / wait", 8), ("ready", 21))
+  var session = after_typing(1, lines)
+  _ = session.follow_hints()
+  expect marks.total(session.game) >= least
 }
 
 // A conversation that begins partway through a drawn game.
