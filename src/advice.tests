@@ -1,4 +1,5 @@
 import ./afternoons { Stretch }
+import ./cast { Item }
 import ./marks
 
 test "advice is never refused" (seed: Int, blunders: List<Order>) {
@@ -52,6 +53,74 @@ test "no last order earns more than the one that's advised" (
       var other = copy game
       _ = other.play(order) catch _ { continue }
       expect marks.total(other) <= marks.total(advised)
+    }
+  }
+}
+
+// Each moment of tea in a drawn game. The player lets the Inspector in, ready or not, blunders
+// about, and then waits.
+fn teatimes(seed: Int, stretches: [Stretch], blunders: [Order]) -> List<Game> {
+  var all = afternoons.states(seed, stretches), game = afternoons.unfinished(seed, stretches)
+  for order in [Order.let_in] + blunders + List.filled(10, Order.wait) {
+    if game.is_over() or order is :show_out { continue }
+    _ = game.play(order) catch _ { continue }
+    all.push(game)
+  }
+
+  all.filter(state => state.is_teatime() and not state.is_over())
+}
+
+fn marks_at_goodbye(take game: Game) -> Int {
+  if not game.is_over() { _ = game.play(:show_out) }
+  marks.total(game)
+}
+
+test "following the advice during tea ends with no less than GOODBYE at any point" (
+  seed: Int,
+  stretches: List<Stretch>,
+  blunders: List<Order>,
+) {
+  for start in teatimes(seed, stretches, blunders) {
+    var game = copy start, most = marks_at_goodbye(start)
+    while not game.is_over() {
+      most = max(most, marks_at_goodbye(game))
+      _ = game.play(advise(game).order)
+    }
+
+    expect marks.total(game) >= most
+  }
+}
+
+// This doesn't use the adviser's own list of orders, which it checks.
+fn every_order() -> List<Order> {
+  var all: List<Order> = [:wait, :let_in, :show_out]
+  for body in Body.all {
+    all.push(:sneeze(body))
+    for task in Task.all { all.push(:perform(body, task)) }
+    for room in Room.all { all.push(:go(body, room)) }
+    for item in Item.all { all.push(:fetch(body, item)) }
+    for other in Body.all {
+      all.push(:sneeze_at(body, other))
+      for item in Item.all {
+        all.extend([:give(body, item, other), :fetch_from(body, item, other)])
+      }
+    }
+  }
+
+  all
+}
+
+test "GOODBYE is advised only if no order before it would earn more" (
+  seed: Int,
+  stretches: List<Stretch>,
+  blunders: List<Order>,
+) {
+  for game in teatimes(seed, stretches, blunders) {
+    if advise(game).order is not :show_out { continue }
+    for order in every_order() {
+      var other = copy game
+      _ = other.play(order) catch _ { continue }
+      expect marks_at_goodbye(other) <= marks_at_goodbye(game)
     }
   }
 }
