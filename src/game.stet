@@ -260,12 +260,14 @@ pub fn Game.play(edit self, order: Order) -> List<Event> {
   events
 }
 
-// The game as the order itself would leave it, before any time passes. It's none for a refusal.
+// The game as it would be after the order, and any tickle or habit. It's none for a refusal.
 pub fn Game.preview(self, order: Order) -> Game? {
+  require @turn < last_turn
+
   claim (result is not none) == @allows(order)
 
   var trial = copy self
-  _ = trial.obey(order) catch _ { return none }
+  _ = trial.play(order) catch _ { return none }
   trial
 }
 

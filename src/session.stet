@@ -64,22 +64,22 @@ spec fn Session.is_ordered(self, command: Command, order: Order) -> Bool {
 pub fn Session.reply(edit self, line: Str) -> Page {
   require not @is_over()
 
-  // A line costs nothing unless it gets an order carried out, and then it costs just that order.
-  claim identical(@game, old @game) or Game.play returned _
-  claim Game.play.calls.size <= 1
-  claim every Game.play(played, _) returned _ { identical(@game, played) }
+  // A line costs nothing unless it gets an order tried, and then it costs just what that does.
+  claim identical(@game, old @game) or Session.play called
+  claim Session.play.calls.size <= 1
+  claim every Session.play(played, _, _) returned _ { identical(@game, played.game) }
   claim if @has_quit { parser.parse(line) returns :bare(:quit) }
 
   // An order is tried if the player gave it, and only then.
-  claim before Game.play(current, order) {
-    identical(current, old @game)
+  claim before Session.play(current, _, order) {
+    identical(current.game, old @game)
       and parser.parse(line) returns command
       and (old self).is_ordered(command, order)
   }
 
   claim if not line.is_blank() and parser.parse(line) returns command {
     every given: Order {
-      not (old self).is_ordered(command, given) or Game.play(order: given) called
+      not (old self).is_ordered(command, given) or Session.play(order: given) called
     }
   }
 
@@ -192,6 +192,12 @@ fn Session.ask(self, edit page: Page, question: Question) {
 
 fn Session.play(edit self, edit page: Page, order: Order) {
   proved require @pending is none and not @game.is_over()
+
+  // This order is tried, once, and the game changes only by its being carried out.
+  claim Game.play.calls.size == 1
+  claim before Game.play(current, tried) { identical(current, old @game) and tried == order }
+  claim identical(@game, old @game) or Game.play returned _
+  claim every Game.play(played, _) returned _ { identical(@game, played) }
 
   events = @game.play(order) catch refusal {
     narrator.refuse(edit page, refusal)
