@@ -1,8 +1,7 @@
 # Notes
 
 ## Open questions
-- Should hints watch the clock? Before the 30th order they don't, so a player who is behind can be
-  told to sneeze towards a task that there's no time for, and end with less than GOODBYE would give.
+None.
 
 ## Rules that must always hold
 1. Every body has exactly one head, and no head is ever lost or in two places.
@@ -12,6 +11,9 @@
 5. A refusal tells me truly what is missing, and costs me nothing.
 6. When a name could mean two people, I'm asked which half. The narrator never guesses.
 7. The afternoon always ends, and I can always pass the inspection if I play well.
+8. Following the hints from the start passes the inspection.
+9. Following the hints during tea never leaves me worse off than saying GOODBYE at any one of them,
+   however I played before.
 
 ## Other rules
 The rules of play that HELP gives are in src/help.txt. Besides those:
@@ -42,4 +44,8 @@ The rules of play that HELP gives are in src/help.txt. Besides those:
 - ASK and LOOK don't ask which half. ASK COOK means her head, and LOOK AT COOK shows both halves.
   "The head on Cook" is whichever head her body has, and LOOK AT COOK-ON-PIP tells only of the head.
 - Hints cost nothing. The hint for the 30th order is the one that earns most, or else GOODBYE.
+- Hints watch the clock during tea, and not before. One may spend marks that later hints win back,
+  and it may count on a tickle that the board doesn't show yet.
+- A hint offers GOODBYE only if no single order, followed by GOODBYE, would earn more. Before the 30th
+  order, it then says that the rest isn't worth the time that's left.
 - QUIT, or the end of the input, ends the game with no report. Nothing is saved.

@@ -1,20 +1,79 @@
-// A sensible next order, for a player who is stuck. It looks only one step ahead, so a player who
-// plans for the tickle and the habits can do better.
+// A sensible next order, for a player who is stuck. Its plan is made a step at a time, so a player
+// who plans for the tickle and the habits can do better.
 import ./agenda { Task, prerequisite }
-import ./cast { Body, Head, Pair, Room }
+import ./cast { Body, Head, Item, Pair, Room }
 import ./game { Game, Order, last_turn }
 import ./household { Household }
 import ./marks
 
-pub type Aim = task(Task, Pair) | reunion(Head) | stifling | nothing_left | last_order
+pub type Aim =
+  | task(Task, Pair)
+  | reunion(Head)
+  | stifling
+  | nothing_left
+  | quick_marks
+  | out_of_time
+  | last_order
+
 pub data Advice { aim: Aim, order: Order }
 
 pub fn advise(game: Game) -> Advice {
+  proved require not game.is_over()
+
   claim game.allows(result.order)
 
   if game.turn == last_turn - 1 {
-    return Advice { aim: :last_order, order: best_last_order(game) }
+    return Advice { aim: :last_order, order: best_before_goodbye(game) }
   }
+
+  // The plan may spend marks, so long as there's time for it to win more back.
+  if not game.is_teatime() or peak_of_plan(game) > marks.total(game) { return next_in_plan(game) }
+
+  order = best_before_goodbye(game)
+  Advice { aim: if order is :show_out { :out_of_time } else { :quick_marks }, order }
+}
+
+// The most that GOODBYE would give, now or after any number of the plan's steps.
+fn peak_of_plan(game: Game) -> Int {
+  if game.is_over() { return marks.total(game) }
+  next = game.preview(next_in_plan(game).order) else panic("the plan is never refused")
+  max(marks.total(game), peak_of_plan(next))
+}
+
+// The order after which GOODBYE would give most, or GOODBYE itself if none would add to the marks.
+fn best_before_goodbye(game: Game) -> Order {
+  proved require game.is_teatime() and not game.is_over()
+
+  claim game.allows(result)
+
+  var best = Order.show_out, most = marks.total(game)
+  for order in [Order.wait] + Body.all.flat_map(orders_for) {
+    earned = marks.total(game.preview(order) else continue)
+    if earned > most { (best, most) = (order, earned) }
+  }
+
+  best
+}
+
+// Even a walk or a gift can earn marks, by changing who is caught by the tickle that follows it.
+fn orders_for(body: Body) -> List<Order> {
+  var orders = Task.all.map(task => Order.perform(body, task))
+  for other in Body.all {
+    orders.push(if other == body { :sneeze(body) } else { :sneeze_at(body, other) })
+  }
+
+  for room in Room.all { orders.push(:go(body, room)) }
+  for item in Item.all {
+    orders.push(:fetch(body, item))
+    for other in Body.all { orders.push(:give(body, item, other)) }
+  }
+
+  orders
+}
+
+// The plan is to get every task done and then every head home, however long that takes.
+fn next_in_plan(game: Game) -> Advice {
+  claim game.allows(result.order)
 
   house = game.house
   tickled = house.body_under(game.tickled)
@@ -35,29 +94,6 @@ pub fn advise(game: Game) -> Advice {
   }
 
   Advice { aim: :nothing_left, order: if game.is_teatime() { :show_out } else { :let_in } }
-}
-
-// Nothing comes after the last order, not even a tickle, so all that counts is what it earns.
-fn best_last_order(game: Game) -> Order {
-  proved require game.turn == last_turn - 1
-
-  claim game.allows(result)
-
-  var best = Order.show_out, most = marks.total(game)
-  for order in Body.all.flat_map(orders_that_could_earn) {
-    earned = marks.total(game.preview(order) else continue)
-    if earned > most { (best, most) = (order, earned) }
-  }
-
-  best
-}
-
-fn orders_that_could_earn(body: Body) -> List<Order> {
-  Task.all.map(task => Order.perform(body, task)) + Body.all.map(other => if other == body {
-    Order.sneeze(body)
-  } else {
-    :sneeze_at(body, other)
-  })
 }
 
 // Whether the pair could do the task now, once it was put together and given the tool.

@@ -206,13 +206,18 @@ test "following the advice passes, after every opening shuffle and every run of 
   // from home can only be reached through another, and the opening sneezes stop there.
   expect openings.size == 42
 
+  // The adviser looks ahead, so each later tickle has to come from the game's own generator.
+  generators = Head.all.map(generator_that_tickles)
+
   // Each round plays up to the next tickle. Games that have come to the same state are merged.
-  var games = openings.map(house => Game { ..calm_game(), house })
+  var games =
+    openings.flat_map(house => Head.all.map(tickled => Game { ..calm_game(), house, tickled }))
   while not games.is_empty() {
     var next = Map<Text, Game>()
     for start in games {
-      for tickled in Head.all {
-        var game = Game { ..start, tickled }, has_sneezed = false
+      // The round that begins at 22 has the last tickle, so the nose that's drawn next is unused.
+      for rng in generators.first_items(if start.turn < 22 { 5 } else { 1 }) {
+        var game = Game { ..start, rng }, has_sneezed = false
         while not has_sneezed and not game.is_over() {
           has_sneezed = game.orders_until_sneeze() == 1
           _ = game.play(advice.advise(game).order)
@@ -230,9 +235,19 @@ test "following the advice passes, after every opening shuffle and every run of 
   }
 }
 
+fn generator_that_tickles(head: Head) -> random.Rng {
+  for seed in 0..100 {
+    var game = Game { ..calm_game(turn: 1), rng: random.new(seed) }
+    _ = game.play(:wait)
+    if game.tickled == head { return random.new(seed) }
+  }
+
+  panic("every nose tickles for some seed")
+}
+
 fn Game.fingerprint(self) -> Text {
   people = Body.all.map(body => (@house.head_on(body), @house.room_of(body), @house.pockets(body)))
   listeners = Head.all.filter(head => @house.knows(head, :combination))
   progress = Task.all.map(task => (@house.done.has(task), @done_in_time.has(task)))
-  "{@turn} {@sneezes_seen} {people} {listeners} {progress}"
+  "{@turn} {@tickled} {@sneezes_seen} {people} {listeners} {progress}"
 }

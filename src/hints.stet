@@ -7,12 +7,16 @@ import ./page { Page, body_name, head_name }
 import ./scenes
 
 pub fn give(edit page: Page, game: Game) {
+  proved require not game.is_over()
+
   next = advice.advise(game)
   page.say(match next.aim {
     :task(task, pair) =>
       "To {scenes.errand(task)} takes {head_name(pair.head)} on {body_name(pair.body)}. Try:"
     :reunion(head) => "{head_name(head)} ought to be on its own shoulders. Try:"
     :stifling => "{head_name(game.tickled)} is about to sneeze during tea. Try:"
+    :quick_marks => "Time is short, and no one order would earn more than this. Try:"
+    :out_of_time => "The rest isn't worth the time that's left. Try:"
     :last_order => "There is time for one more order, and none would earn more than this. Try:"
     :nothing_left => "There is nothing left to do but smile. Try:"
   })

@@ -32,6 +32,8 @@ pub fn Session.new(seed: Int) -> Session { Session { game: Game(seed) } }
 pub fn Session.is_over(self) -> Bool { @has_quit or @game.is_over() }
 
 pub fn Session.opening(self) -> Page {
+  proved require not @is_over()
+
   var page = Page()
   page.paste(prologue)
   page.gap()

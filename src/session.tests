@@ -161,6 +161,8 @@ test "hints don't turn a pass into a failure" {
       + "grimble b deeds / cook b crumpets / pip b spectacles / grimble b go study",
   )
   expect session.hear("look").contains("4:24") and marks.total(session.game) == 60
+  expect session.reply("hint").lines
+    == ["The rest isn't worth the time that's left. Try:", "  GOODBYE"]
   expect session.follow_hints().contains("PASSED")
 }
 
