@@ -21,6 +21,16 @@ pub fn advise(game: Game) -> Advice {
   proved require not game.is_over()
 
   claim game.allows(result.order)
+  claim if result.order is :show_out {
+    every other: Order { earns_at_most(game, other, marks.total(game)) }
+  }
+
+  // During tea, marks that are within reach stay within reach.
+  claim if game.is_teatime() and game.preview(result.order) returns some(next) {
+    every goal: Int {
+      if plan_reaches(game, goal) { plan_reaches(next, goal) }
+    }
+  }
 
   if game.turn == last_turn - 1 {
     return Advice { aim: :last_order, order: best_before_goodbye(game) }
@@ -33,11 +43,44 @@ pub fn advise(game: Game) -> Advice {
   Advice { aim: if order is :show_out { :out_of_time } else { :quick_marks }, order }
 }
 
+// Nothing calls this. It's here for its claim, which holds from every moment of tea, and so from
+// each hint along the way.
+pub fn marks_by_following_hints(start: Game) -> Int {
+  proved require start.is_teatime()
+
+  claim result >= marks.total(start)
+
+  var game = copy start
+  while not game.is_over() {
+    invariant game.is_teatime() and plan_reaches(game, marks.total(start))
+
+    game = game.preview(advise(game).order) else panic("advice is never refused")
+  }
+
+  marks.total(game)
+}
+
+// Whether GOODBYE would give that many marks, now or after some of the plan's steps.
+spec fn plan_reaches(game: Game, goal: Int) -> Bool {
+  decreases 30 - game.turn
+
+  marks.total(game) >= goal
+    or (not game.is_over()
+      and game.preview(next_in_plan(game).order) is some(next)
+      and plan_reaches(next, goal))
+}
+
 // The most that GOODBYE would give, now or after any number of the plan's steps.
 fn peak_of_plan(game: Game) -> Int {
+  claim every goal: Int { plan_reaches(game, goal) == (goal <= result) }
+
   if game.is_over() { return marks.total(game) }
   next = game.preview(next_in_plan(game).order) else panic("the plan is never refused")
   max(marks.total(game), peak_of_plan(next))
+}
+
+spec fn earns_at_most(game: Game, order: Order, most: Int) -> Bool {
+  if game.preview(order) returns some(next) { marks.total(next) <= most }
 }
 
 // The order after which GOODBYE would give most, or GOODBYE itself if none would add to the marks.
@@ -45,18 +88,36 @@ fn best_before_goodbye(game: Game) -> Order {
   proved require game.is_teatime() and not game.is_over()
 
   claim game.allows(result)
+  claim if game.preview(result) returns some(next) {
+    marks.total(next) >= marks.total(game)
+      and every other: Order { earns_at_most(game, other, marks.total(next)) }
+  }
 
   var best = Order.show_out, most = marks.total(game)
-  for order in [Order.wait] + Body.all.flat_map(orders_for) {
+  orders = [Order.wait] + Body.all.flat_map(orders_for)
+  for at, order in orders {
+    invariant every other in orders[..at] { earns_at_most(game, other, most) }
+    invariant if game.preview(best) returns some(next) { marks.total(next) == most }
+
     earned = marks.total(game.preview(order) else continue)
     if earned > most { (best, most) = (order, earned) }
   }
 
+  prove every other: Order {
+    if game.allows(other) { other is :show_out or orders.has(other) }
+  }
+
+  prove earns_at_most(game, :show_out, most)
+  prove every other: Order { earns_at_most(game, other, most) }
   best
 }
 
 // Even a walk or a gift can earn marks, by changing who is caught by the tickle that follows it.
 fn orders_for(body: Body) -> List<Order> {
+  claim every order: Order {
+    if order.actor() == body and order != :sneeze_at(body, body) { result.has(order) }
+  }
+
   var orders = Task.all.map(task => Order.perform(body, task))
   for other in Body.all {
     orders.push(if other == body { :sneeze(body) } else { :sneeze_at(body, other) })
@@ -65,7 +126,9 @@ fn orders_for(body: Body) -> List<Order> {
   for room in Room.all { orders.push(:go(body, room)) }
   for item in Item.all {
     orders.push(:fetch(body, item))
-    for other in Body.all { orders.push(:give(body, item, other)) }
+    for other in Body.all {
+      orders.extend([:give(body, item, other), :fetch_from(body, item, other)])
+    }
   }
 
   orders

@@ -25,7 +25,7 @@ pub type Order =
   | let_in
   | show_out
 
-fn Order.actor(self) -> Body? {
+pub fn Order.actor(self) -> Body? {
   match self {
     :perform(body, _) | :go(body, _) | :sneeze(body) | :sneeze_at(body, _) => body
     :give(body, _, _) | :fetch(body, _) | :fetch_from(body, _, _) => body
@@ -265,6 +265,10 @@ pub fn Game.preview(self, order: Order) -> Game? {
   require @turn < last_turn
 
   claim (result is not none) == @allows(order)
+  claim if result is some(next) { next.turn > @turn }
+  claim if result is some(next) and order is :show_out {
+    identical(next, Game { ..self, turn: 30 })
+  }
 
   var trial = copy self
   _ = trial.play(order) catch _ { return none }
