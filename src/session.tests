@@ -173,6 +173,13 @@ test "hints make something of a tea that nothing is ready for" {
   expect marks.total(session.game) >= least
 }
 
+test "the safe says who has learned the combination, wherever that head goes" {
+  var session =
+    after_typing(1, "grimble b fetch toffee / grimble b parrot" + each("", " / grimble b sneeze"))
+  text = session.hear(each("look at the safe", "ask about the safe"))
+  expect text.contains("Cook's head knows the combination") and not text.contains("forgotten")
+}
+
 // A conversation that begins partway through a drawn game.
 fn partway(seed: Int, stretches: [Stretch]) -> Session {
   Session { game: afternoons.unfinished(seed, stretches) }
