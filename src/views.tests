@@ -86,3 +86,19 @@ test "the forecast counts down to each tickle" {
     _ = game.play(:wait)
   }
 }
+
+test "what a task's story says about who knows what is true" (seed: Int, stretches: List<Stretch>) {
+  for game in afternoons.states(seed, stretches) {
+    house = game.house
+    for task in Task.all {
+      var page = Page()
+      explain(edit page, game, task)
+      text = page.lines.join(" ").lower_ascii()
+      expect text.contains("forgotten") == not Head.all.any(head => house.knows(head, task.fact))
+      for head in Head.all {
+        expect text.contains("{head.name}'s head knows")
+          == (task is :safe and not house.done.has(task) and house.knows(head, task.fact))
+      }
+    }
+  }
+}
