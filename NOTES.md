@@ -14,6 +14,7 @@ None.
 8. Following the hints from the start passes the inspection.
 9. Following the hints during tea never leaves me worse off than saying GOODBYE at any one of them,
    however I played before.
+10. What LOOK and ASK tell me about who knows what is true when they say it.
 
 ## Other rules
 The rules of play that HELP gives are in src/help.txt. Besides those:
@@ -22,7 +23,8 @@ The rules of play that HELP gives are in src/help.txt. Besides those:
 - Nobody starts with their own head. The seed decides the opening shuffle and whose nose tickles.
 - Every chore needs a mismatched pair, and every request at tea needs someone in one piece.
 - Some tasks also need a thing in that body's pockets, or another task done first.
-- Heads can't teach each other. Only the head that silences the parrot learns the combination.
+- Heads can't teach each other. Only the head that silences the parrot learns the combination. From
+  then until the safe is opened, LOOK AT THE SAFE names that head.
 - A tickle comes after the second order, and every fourth after that. The bodies take turns to be
   restless, on every other order. Neither happens after the order that ends the game.
 - READY skips the tickles and habits of the time that it skips, apart from one that's due at once.

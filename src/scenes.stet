@@ -25,8 +25,7 @@ pub fn trouble(task: Task) -> Text {
       + "it has left to join a circus."
     :parrot => "The parrot is on the hall chandelier, repeating what the family says about "
       + "inspectors. It can be lured with toffee, but it can only be shocked into silence."
-    :safe => "The silver teapot is in the study safe, which has a dial the size of a shirt button. "
-      + "Everyone has forgotten the combination, except the parrot."
+    :safe => "The silver teapot is in the study safe, which has a dial the size of a shirt button."
     :still => "Behind the locked door of the cellar is a gin still. It weighs as much as a pony, "
       + "and belongs to nobody."
     :tea => "He would like his tea from the silver pot, in one of the eggshell cups."

@@ -3,7 +3,7 @@ import ./agenda { Task }
 import ./cast { Body, Fact, Head }
 import ./game { Game, arrival_turn, last_turn }
 import ./household { Household }
-import ./page { Page, body_name, head_name, listed, short_name }
+import ./page { Page, body_name, capitalized, head_name, listed, short_name }
 import ./scenes
 
 // Play begins at three o'clock, and the Inspector comes at four.
@@ -76,9 +76,18 @@ pub fn explain(edit page: Page, game: Game, task: Task) {
     } else if task.kind is :request and not game.is_teatime() {
       "Nothing is wrong with that. Yet."
     } else {
-      "{scenes.trouble(task)} It takes {task.ability.need}, and a head that knows {task.fact.topic}."
+      clue = if task is :safe { " {who_knows_combination(game.house)}" } else { "" }
+      "{scenes.trouble(task)}{clue} It takes {task.ability.need}, and a head that knows "
+        + "{task.fact.topic}."
     }
   )
+}
+
+fn who_knows_combination(house: Household) -> Text {
+  match Head.all.first_where(each => house.knows(each, :combination)) {
+    some(head) => "{capitalized(head_name(head))} knows the combination."
+    none => "Everyone has forgotten the combination, except the parrot."
+  }
 }
 
 pub fn knowledge(edit page: Page, house: Household, head: Head) {
