@@ -79,6 +79,15 @@ test "a thing is taken only from the one who was named" {
   expect session.game.turn == 0
 }
 
+test "Cook's keys aren't given to Cook" {
+  var session = Session(1)
+  line = each("give cook's keys", "grimble's body, give cook's keys", "give cook's body's keys")
+  expect session.hear(line).starts_with("Say what, and to whom")
+  expect session.hear("look").contains("3:00") and session.game.house.holder(:keys) == :grimble
+  reply = session.hear("give cook's body the keys")
+  expect reply.contains("hands the keys to Pip-on-Cook") and reply.contains("3:03")
+}
+
 test "another command drops the question" {
   var session = Session(1)
   for line in ["cook, sneeze", "list", "head"] { _ = session.hear(line) }
