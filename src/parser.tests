@@ -222,3 +222,31 @@ test "a name has a half only if the line says that half of it" (
     expect draft.target == Name { member }
   }
 }
+
+test "a thing's owner is never the one who is to get it" (
+  one: Mention,
+  another: Mention,
+  item: Item,
+) {
+  (owner, other) = (one.words(Household()), another.words(Household()))
+  for whose in ["{owner}'s", "{owner}’S", "{one.body.name}s"] {
+    for thing in [item.name, "silver teapot", "tea pot"] {
+      for line in [
+        "give {whose} {thing}",
+        "hand to {whose} {thing}",
+        "{other}, give {whose} {thing}",
+        "give {other} {whose} {thing}",
+        "fetch {whose} {thing}",
+        "fetch: {whose} {thing}",
+        "{whose} {thing}, fetch",
+      ] {
+        expect not is_order(line)
+      }
+
+      for receiver in [owner, other] {
+        expect parse("give {owner}'s {thing} to {receiver}")
+          == parse("{owner}, give {receiver} the {thing}")
+      }
+    }
+  }
+}
