@@ -43,6 +43,8 @@ The rules of play that HELP gives are in src/help.txt. Besides those:
   unless they're together.
 - "Take the keys from Pip" is refused unless the Pip who's meant has them. "Take the keys" gets them
   from whoever does.
+- A name with 's straight before a thing ("Cook's keys", or "cooks keys") is never the one who is to
+  get it. A gift that names nobody to get it is refused at no cost, without asking which half.
 - ASK and LOOK don't ask which half. ASK COOK means her head, and LOOK AT COOK shows both halves.
   "The head on Cook" is whichever head her body has, and LOOK AT COOK-ON-PIP tells only of the head.
 - Hints cost nothing. The hint for the 30th order is the one that earns most, or else GOODBYE.

@@ -55,6 +55,7 @@ type Parts {
   verbs: List<Verb> = [],
   names: List<Name> = [],
   roles: List<Role> = [],  // One for each name.
+  owners: List<Int> = [],  // Which of the names own a thing, as in COOK'S KEYS.
   tasks: List<Task> = [],
   rooms: List<Room> = [],
   items: List<Item> = [],
@@ -107,6 +108,7 @@ fn take_apart(line: Str) -> Parts {
         if previous == "from" { parts.is_from_room = true }
       }
       :item(item) => parts.items.push_unique(item)
+      :filler if spelling == "'s" => parts.owners.push(parts.names.size - 1)
       :filler => role = role_after(role, spelling)
     }
 
@@ -154,7 +156,7 @@ pub fn parse(line: Str) -> Command {
 
   if parts.draft(verb) is some(draft) {
     if parts.is_question or not parts.has_shape_of(draft.action) { fail Puzzle.muddled }
-    return :order(draft)
+    if not parts.is_for_owner(draft) { return :order(draft) }
   }
 
   match (verb, parts.names[..], parts.tasks.first()) {
@@ -208,6 +210,15 @@ fn Parts.duet(self, action: Action) -> Draft? {
     [target] => Draft { action, target }
     [actor, target] => Draft { action, actor, target }
     else => none
+  }
+}
+
+// Whether the one who would get the thing was only named to say whose it is.
+fn Parts.is_for_owner(self, draft: Draft) -> Bool {
+  match draft.action {
+    :give(_) => @owners.has(@names.size - 1)
+    :fetch(_) => draft.actor is not none and @owners.has(0)
+    :perform(_) | :go(_) | :sneeze => false
   }
 }
 

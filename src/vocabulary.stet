@@ -67,7 +67,7 @@ table item_words(item: Item) -> Str {
 
 const filler = """
   a about an and at does down from have heads her his in into is make of on open pepper please tell
-  to up what with you ,
+  to up what with you , 's
   """
 
 fn synonyms() -> List<(Word, Text)> {
@@ -104,8 +104,7 @@ const phrases = [
   ("tea pot", "teapot"),
 ]
 
-// Anything but a letter or a digit parts two words, and "the Colonel's" is just "colonel". A pause
-// of any length is spelled ",".
+// Anything but a letter or a digit parts two words. A pause of any length is spelled ",".
 pub fn spellings(line: Str) -> List<Text> {
   var plain = ""
   for char in unicode.lower(line).chars {
@@ -116,7 +115,7 @@ pub fn spellings(line: Str) -> List<Text> {
     }
   }
 
-  plain = plain.words().filter(word => word != "s" and word != "the").join(" ")
+  plain = significant(plain.words().list()).join(" ")
   for (phrase, word) in phrases { plain = plain.replace(phrase, word) }
 
   // In "Cook, head to the hall", HEAD doesn't say which half.
@@ -125,6 +124,26 @@ pub fn spellings(line: Str) -> List<Text> {
   }
 
   plain.words().map(word => copy word)
+}
+
+// "The Colonel's" is just "colonel", except straight before a thing, where a word "'s" follows it.
+fn significant(words: [Str]) -> List<Text> {
+  var kept = List<Text>()
+  for at, word in words {
+    if word is not ("s" | "the") { kept.push(word) }
+    if is_possessive(word) and begins_with_thing(words[at + 1..]) { kept.push("'s") }
+  }
+
+  kept
+}
+
+// The apostrophe may be left out, as in "cooks keys".
+fn is_possessive(word: Str) -> Bool {
+  word == "s" or (word.ends_with("s") and meaning(word) is some(:member(_)))
+}
+
+fn begins_with_thing(words: [Str]) -> Bool {
+  words is ["tea", "pot", ..] or (words is [first, ..] and meaning(first) is some(:item(_)))
 }
 
 test "no spelling has two meanings" {
