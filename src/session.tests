@@ -88,6 +88,16 @@ test "Cook's keys aren't given to Cook" {
   expect reply.contains("hands the keys to Pip-on-Cook") and reply.contains("3:03")
 }
 
+test "PLEASE doesn't turn an order into a question, or a question into an order" {
+  (line, plain) = each(
+    ("please ask pip's body to unblock the chimney", "pip's body, unblock the chimney"),
+    ("please, ask pip's body to unblock the chimney", "pip's body, unblock the chimney"),
+    ("please ask cook about the cake", "ask cook"),
+  )
+  var session = Session(1), twin = Session(1)
+  expect session.hear(line) == twin.hear(plain) and session.game.turn == twin.game.turn
+}
+
 test "another command drops the question" {
   var session = Session(1)
   for line in ["cook, sneeze", "list", "head"] { _ = session.hear(line) }
