@@ -1,6 +1,6 @@
 import ./household { Household }
 import ./scenes
-import ./sentences { Mention }
+import ./sentences { Mention, Sentence }
 
 const cook = Name { member: :cook }
 const maud = Name { member: :maud }
@@ -246,6 +246,34 @@ test "a thing's owner is never the one who is to get it" (
       for receiver in [owner, other] {
         expect parse("give {owner}'s {thing} to {receiver}")
           == parse("{owner}, give {receiver} the {thing}")
+      }
+    }
+  }
+}
+
+fn understood(line: Str) -> Command? {
+  parse(line) catch _ { return none }
+}
+
+test "PLEASE at either end of a line changes nothing" (sentence: Sentence, task: Task, verb: Verb) {
+  someone = sentence.actor.words(Household())
+  lines: List<Text> = [
+    sentence.line(Household()),
+    "ask {someone} to {scenes.errand(task)}",
+    "ask {someone} about the {task.name}",
+    "{verb.name} {someone}",
+    verb.name,
+    someone,
+    "head",
+    "head to the {task.room.name}",
+    "{someone}, head down",
+  ]
+  for line in lines + sentence.roundabout_lines(Household(), sentence.actor) {
+    for before in ["", "please ", "Please, "] {
+      for after in ["", " please", ", PLEASE"] {
+        for stop in ["", ".", "?"] {
+          expect understood("{before}{line}{after}{stop}") == understood("{line}{stop}")
+        }
       }
     }
   }
