@@ -37,6 +37,7 @@ The rules of play that HELP gives are in src/help.txt. Besides those:
 - So that no turn is spent on a guess, a line isn't an order if its names are the wrong way round
   ("sneeze at Pip, Cook"), if it's passed on ("Cook, tell Pip to sneeze"), or if it has a part that
   the order can't use ("Cook, wait", "bake the cake in the cellar", "go from the hall").
+- PLEASE at the start or the end of a command, with or without a comma, changes nothing.
 - A line with a question mark, or with WHAT, IS, DOES, KNOW or ABOUT anywhere in it, is never an order
   or an answer.
 - "Cook's head on Pip's body" is one name, like "Cook-on-Pip". In an order or an answer, it's refused

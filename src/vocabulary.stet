@@ -115,7 +115,7 @@ pub fn spellings(line: Str) -> List<Text> {
     }
   }
 
-  plain = significant(plain.words().list()).join(" ")
+  plain = significant(without_please(plain.words().list())).join(" ")
   for (phrase, word) in phrases { plain = plain.replace(phrase, word) }
 
   // In "Cook, head to the hall", HEAD doesn't say which half.
@@ -124,6 +124,19 @@ pub fn spellings(line: Str) -> List<Text> {
   }
 
   plain.words().map(word => copy word)
+}
+
+// Drops PLEASE from each end of a line, along with the pause that parts it from the rest.
+fn without_please(words: [Str]) -> List<Str> {
+  first = words.find_where(word => word is not ("please" | ",")) else return []
+  last = words.find_last_where(word => word is not ("please" | ",")) else return []
+  var kept = List<Str>()
+  for at, word in words {
+    is_outer_pause = word == "," and (at == 0 or at == words.size - 1)
+    if first <= at <= last or is_outer_pause { kept.push(word) }
+  }
+
+  kept
 }
 
 // "The Colonel's" is just "colonel", except straight before a thing, where a word "'s" follows it.
