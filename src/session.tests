@@ -98,6 +98,13 @@ test "PLEASE doesn't turn an order into a question, or a question into an order"
   expect session.hear(line) == twin.hear(plain) and session.game.turn == twin.game.turn
 }
 
+test "a name with three people in it is refused" {
+  var session = Session(1)
+  line = each("cook on pip on grimble, sneeze", "maud's body, sneeze at cook on pip on grimble")
+  expect session.hear(line).starts_with("Five heads look blank.")
+  expect session.hear("look").contains("3:00")
+}
+
 test "another command drops the question" {
   var session = Session(1)
   for line in ["cook, sneeze", "list", "head"] { _ = session.hear(line) }
