@@ -278,3 +278,25 @@ test "PLEASE at either end of a line changes nothing" (sentence: Sentence, task:
     }
   }
 }
+
+test "a name with three people in it is refused, wherever it stands" (
+  people: [Mention; 3],
+  other: Mention,
+) {
+  someone = other.words(Household())
+  for link in [" on ", "-on-", ", on ", "... on "] {
+    name = people.map(each => each.words(Household())).join(link)
+    for line in [
+      name,
+      "{name}, sneeze",
+      "swap {name}",
+      "{someone}, sneeze at {name}",
+      "give {name} the keys",
+      "{someone}, take the keys from {name}",
+      "ask {name}",
+      "look at {name}",
+    ] {
+      expect parse(line) fails :muddled
+    }
+  }
+}
