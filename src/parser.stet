@@ -119,6 +119,8 @@ fn take_apart(line: Str) -> Parts {
       or (is_after_name and (spelling == "," or (word is :half(:head) and following == "on")))
   }
 
+  if has_name_of_three(spellings) { fail Puzzle.muddled }
+
   // "Ask Cook to bake" is an order, and "ask Cook about the cake" is a question.
   parts.is_question = line.contains("?")
     or spellings.any(word => word is "about" | "what" | "is" | "does" | "know" | "knows")
@@ -126,6 +128,24 @@ fn take_apart(line: Str) -> Parts {
     or (not parts.tasks.is_empty() and not parts.is_question and spellings.first() == "ask")
   if is_polite_order { parts.verbs.retain(verb => verb is not :ask) }
   parts
+}
+
+// Whether ON joins three people together, as in "Cook's head on Pip's body on Grimble".
+fn has_name_of_three(spellings: [Text]) -> Bool {
+  var people = 0, is_joined = false
+  for spelling in spellings {
+    word = vocabulary.meaning(spelling)
+    if word is some(:member(_)) {
+      if is_joined and people == 2 { return true }
+      (people, is_joined) = (if is_joined { people + 1 } else { 1 }, false)
+    } else if spelling == "on" {
+      is_joined = true
+    } else if word is not some(:half(_)) and spelling is not ("of" | ",") {
+      people = 0
+    }
+  }
+
+  false
 }
 
 // Whether a half leads straight up to the next name, as in "the head of Cook".
