@@ -285,6 +285,13 @@ test "a head is the same head, however it's named" (seed: Int, stretches: List<S
   }
 }
 
+test "ASK and LOOK don't take a pair on trust" {
+  var session = Session(1)
+  expect session.hear(each("ask cook-on-pip", "look at cook-on-pip"))
+    == "Cook's head isn't on Pip's body. Do keep up."
+  expect session.hear("ask cook-on-grimble").starts_with("Cook's head knows")
+}
+
 test "what HELP says takes no time takes none" {
   (line, expected) = each(
     ("look", "POCKETS"),
