@@ -292,6 +292,35 @@ test "ASK and LOOK don't take a pair on trust" {
   expect session.hear("ask cook-on-grimble").starts_with("Cook's head knows")
 }
 
+test "a pair that doesn't exist gets the same answer as in an order" (
+  seed: Int,
+  stretches: List<Stretch>,
+  head: Head,
+) {
+  var session = partway(seed, stretches)
+  for body in Body.all {
+    if session.game.house.head_on(body) == head { continue }
+    for name in [
+      "{head.name}-on-{body.name}",
+      "{head.title}'s head on {body.owner.title}'s body",
+      "the head of {head.title} on {body.owner.title}",
+      "the head on {head.name}-on-{body.name}",
+    ] {
+      expected = session.hear("{name}, sneeze")
+      expect expected.ends_with("Do keep up.")
+      for line in [
+        "ask {name}",
+        "ask {name} about the cake",
+        "look at {name}",
+        "who is {name}?",
+        name,
+      ] {
+        expect session.hear(line) == expected
+      }
+    }
+  }
+}
+
 test "what HELP says takes no time takes none" {
   (line, expected) = each(
     ("look", "POCKETS"),
