@@ -40,8 +40,8 @@ The rules of play that HELP gives are in src/help.txt. Besides those:
 - PLEASE at the start or the end of a command, with or without a comma, changes nothing.
 - A line with a question mark, or with WHAT, IS, DOES, KNOW or ABOUT anywhere in it, is never an order
   or an answer.
-- "Cook's head on Pip's body" is one name, like "Cook-on-Pip". In an order or an answer, it's refused
-  unless they're together.
+- "Cook's head on Pip's body" is one name, like "Cook-on-Pip". In an order, an answer, ASK or LOOK,
+  it's refused unless they're together.
 - A name with three or more people in it is refused at no cost. Any three that are joined only by ON
   count, so "sneeze Maud's body on Pip-on-Cook" is refused too.
 - "Take the keys from Pip" is refused unless the Pip who's meant has them. "Take the keys" gets them

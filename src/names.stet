@@ -76,12 +76,15 @@ fn identify(house: Household, name: Name) -> Body? {
   }
 }
 
+// The head and the body that a name puts together, if they're really apart.
+pub fn false_pair(house: Household, name: Name) -> Pair? {
+  body = try name.on
+  if house.head_on(body) == name.member { none } else { Pair { head: name.member, body } }
+}
+
 fn identify_or_ask(house: Household, given: Name?) -> Body {
   name = given else fail Question.who
-  if name.on is some(body) and house.head_on(body) != name.member {
-    fail NoSuchPair { pair: Pair { head: name.member, body } }
-  }
-
+  if false_pair(house, name) is some(pair) { fail NoSuchPair { pair } }
   identify(house, name) else fail Question.which_half(name.member)
 }
 

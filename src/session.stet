@@ -1,6 +1,6 @@
 // The conversation with the player: a line goes in, and a page comes out.
 import ./bickering { Bickering }
-import ./cast { Head }
+import ./cast { Head, Pair }
 import ./game { Game, Order }
 import ./hints
 import ./names { NoSuchPair, Question }
@@ -102,6 +102,8 @@ pub fn Session.reply(edit self, line: Str) -> Page {
       @consider(edit page, names.with_answer(@game.house, draft, name))
     (:half(_), some((draft, :who))) => @consider(edit page, draft)
     (:half(_), none) => page.say("Whose? There are five of those about.")
+    (:name(name) | :examine(name) | :ask(name), _)
+      if names.false_pair(@game.house, name) is some(pair) => page.say(correction(pair))
     (:name(name) | :examine(name) | :ask(name), _) if name.means_wearer =>
       views.knowledge(edit page, @game.house, @game.house.head_on(name.member.own_body))
     (:name(name) | :examine(name), _) => {
@@ -124,6 +126,10 @@ fn apology(puzzle: Puzzle) -> Text {
       "The word \"{word.first_bytes(40)}\" is not used in this house. Try HELP."
     :muddled => "Five heads look blank. One plain order at a time, please, or try HELP."
   }
+}
+
+fn correction(pair: Pair) -> Text {
+  "{head_name(pair.head)} isn't on {body_name(pair.body)}. Do keep up."
 }
 
 fn Session.answer_verb(edit self, edit page: Page, verb: Verb) {
@@ -163,8 +169,7 @@ fn Session.consider(edit self, edit page: Page, draft: Draft) {
 
   order = names.resolve(@game.house, draft) catch doubt {
     match doubt {
-      NoSuchPair(named) =>
-        page.say("{head_name(named.pair.head)} isn't on {body_name(named.pair.body)}. Do keep up.")
+      NoSuchPair(named) => page.say(correction(named.pair))
       Question(question) => {
         @pending = (draft, question)
         @ask(edit page, question)

@@ -306,7 +306,7 @@ test "a pair that doesn't exist gets the same answer as in an order" (
       "the head of {head.title} on {body.owner.title}",
       "the head on {head.name}-on-{body.name}",
     ] {
-      expected = session.hear("{name}, sneeze")
+      expected = session.hear("cook's body, sneeze at {name}")
       expect expected.ends_with("Do keep up.")
       for line in [
         "ask {name}",
