@@ -4,6 +4,7 @@
 None.
 
 ## Rules that must always hold
+They hold on the ordinary day and on Thursday.
 1. Every body has exactly one head, and no head is ever lost or in two places.
 2. Heads change places at every sneeze.
 3. At a sneeze, what a head knows goes with it, and what's in a body's pockets stays behind.
@@ -11,13 +12,16 @@ None.
 5. A refusal tells me truly what is missing, and costs me nothing.
 6. When a name could mean two people, I'm asked which half. The narrator never guesses.
 7. The afternoon always ends, and I can always pass the inspection if I play well.
-8. Following the hints from the start passes the inspection.
+8. Following the hints from the start passes the inspection, whatever Thursday's list.
 9. Following the hints during tea never leaves me worse off than saying GOODBYE at any one of them,
    however I played before.
 10. What LOOK and ASK tell me about who knows what is true when they say it.
+11. The net holds a body, never a head. A netted body never leaves its room or does a task, and
+    nobody in one piece is ever in the net.
 
 ## Other rules
-The rules of play that HELP gives are in src/help.txt. Besides those:
+The rules of play that HELP gives are in src/help.txt, and Thursday's in src/thursday_help.txt.
+Besides those:
 - The game is won by the Inspector's marks.
 - Orders and habits may move things from one body's pockets to another's, and the narrator says so.
 - Nobody starts with their own head. The seed decides the opening shuffle and whose nose tickles.
@@ -31,7 +35,7 @@ The rules of play that HELP gives are in src/help.txt. Besides those:
   That comes before the Inspector does, so he doesn't see it.
 - The handkerchief doesn't stifle a sneeze that was ordered.
 - The Inspector sees a sneeze if any head lands in the parlour. Marks can go below zero.
-- The game ends early once every task is done and every head is home.
+- The game ends early once the day's six chores and the five requests are done and every head is home.
 - A line with an unknown word is refused whole. It leaves the narrator's question open, as does one
   that gets blank looks. Any other command that isn't an answer drops the question.
 - So that no turn is spent on a guess, a line isn't an order if its names are the wrong way round
@@ -56,3 +60,26 @@ The rules of play that HELP gives are in src/help.txt. Besides those:
 - A hint offers GOODBYE only if no single order, followed by GOODBYE, would earn more. Before the 30th
   order, it then says that the rest isn't worth the time that's left.
 - QUIT, or the end of the input, ends the game with no report. Nothing is saved.
+
+### The day's list
+- The ordinary day has the first six chores in src/agenda.stet. On Thursday the seed draws six of all
+  twelve, with the parrot and the safe together or not at all. Any of the 420 lists can come up.
+- A seed has the same opening shuffle and tickles on either day.
+- A chore that's off the list has been seen to. It earns nothing, holds nothing up, and isn't in LIST
+  or the report. Ordering it is refused at no cost, as not today's, without asking who is to do it.
+- The words of all twelve chores are understood on either day.
+- With no safe on the list, the teapot starts with Cook's body.
+- ASK and LOOK give only the secrets that the day's chores and requests need.
+- On the ordinary day, HELP and one line after the report mention `--thursday`.
+
+### The net
+- A search that finds no wrong head is told, as is each catch and release.
+- Any order to a netted body but a plain SNEEZE is refused, naming the net. A refused task also gets
+  whatever refusal it would have got out of the net.
+- A body that's in the net when an order is given loses that turn at its habit, even if the order
+  frees it. Other bodies' habits reach its pockets.
+- A body is let go the moment that its own head lands on it, even if a tickle then takes it off again.
+- READY skips every search that's left, even one due at once. A tickle or habit that's due comes
+  before the colleague lets go and leaves.
+- Thursday's report always has a line for the net, and the ordinary day's never does.
+- A hint never gives an order that would be refused. On Thursday it may be WAIT.
