@@ -162,21 +162,21 @@ fn next_in_plan(game: Game) -> Advice {
 // Whether the pair could do the task now, once it was put together and given the tool.
 spec fn could_do(game: Game, pair: Pair, task: Task) -> Bool {
   house = game.house
-  not house.done.has(task)
+  house.is_to_do(task)
     and (task.kind is :chore or game.is_teatime())
     and house.knows(pair.head, task.fact)
     and pair.body.ability == task.ability
-    and (if prerequisite(task) is some(first) { house.done.has(first) } else { true })
+    and (if prerequisite(task) is some(first) { not house.is_to_do(first) } else { true })
     and (if task.tool is some(tool) { house.holder(tool) is not none } else { true })
 }
 
-// The pair that could do a task, or none if it's done or has to wait for something else.
+// The pair that could do a task, or none if it isn't to do or has to wait for something else.
 fn pair_for(game: Game, task: Task) -> Pair? {
   claim if result is some(found) { could_do(game, found, task) }
 
   house = game.house
-  if house.done.has(task) or (task.kind is :request and not game.is_teatime()) { return none }
-  if prerequisite(task) is some(first) and not house.done.has(first) { return none }
+  if not house.is_to_do(task) or (task.kind is :request and not game.is_teatime()) { return none }
+  if prerequisite(task) is some(first) and house.is_to_do(first) { return none }
   if task.tool is some(tool) and house.holder(tool) is none { return none }
   body = try Body.all.first_where(each => each.ability == task.ability)
   if house.knows(house.head_on(body), task.fact) { return house.pair(body) }

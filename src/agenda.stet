@@ -10,6 +10,12 @@ pub table Task | kind: Kind | room: Room | fact: Fact   | ability: Ability | too
   parrot       | :chore     | :hall      | :rude_word   | :tall            | :toffee
   safe         | :chore     | :study     | :combination | :nimble
   still        | :chore     | :cellar    | :false_wall  | :strong          | :keys
+  clock        | :chore     | :hall      | :cuckoo      | :nimble
+  portrait     | :chore     | :parlour   | :ancestor    | :tall
+  piano        | :chore     | :parlour   | :leftovers   | :strong          | :keys
+  shell        | :chore     | :study     | :fuse        | :nimble          | :handkerchief
+  drain        | :chore     | :cellar    | :dumpling    | :small           | :matches
+  boiler       | :chore     | :cellar    | :valves      | :heatproof
   tea          | :request   | :parlour   | :etiquette   | :nimble          | :teapot
   armchair     | :request   | :parlour   | :gun_drill   | :strong
   deeds        | :request   | :parlour   | :filing      | :tall            | :keys
@@ -18,7 +24,25 @@ pub table Task | kind: Kind | room: Room | fact: Fact   | ability: Ability | too
 }
 
 pub table prerequisite(task: Task) -> Task? {
-  :range => :chimney
-  :cake  => :range
-  else   => none
+  :range  => :chimney
+  :cake   => :range
+  :boiler => :drain
+  else    => none
 }
+
+// One day's tasks. A chore that isn't among them has been seen to.
+pub type Agenda { chores: List<Task> }
+  claim is_fair(@chores)
+
+// Six chores, with the parrot and the safe together or not at all.
+fn is_fair(chores: [Task]) -> Bool {
+  Task.all.count(task => task.kind is :chore and chores.has(task)) == 6
+    and chores.has(:parrot) == chores.has(:safe)
+}
+
+pub fn Agenda.ordinary() -> Agenda {
+  Agenda { chores: [:chimney, :range, :cake, :parrot, :safe, :still] }
+}
+
+pub fn Agenda.has(self, task: Task) -> Bool { task.kind is :request or @chores.has(task) }
+pub fn Agenda.tasks(self) -> List<Task> { Task.all.filter(task => @has(task)) }

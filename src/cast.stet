@@ -49,6 +49,12 @@ pub table Fact | topic: Str                            | first_known_by: List<He
   crumpets     | "the recipe for crumpets"             | [:cook]
   rude_word    | "the one word that shocks the parrot" | [:cook, :pip]
   ferret_den   | "where the ferret takes things"       | [:pip]
+  cuckoo       | "what became of the cuckoo"           | [:pip]
+  ancestor     | "which way up Sir Hector goes"        | [:maud]
+  leftovers    | "where the rice pudding went"         | [:pip]
+  fuse         | "which end of a shell goes off"       | [:colonel]
+  dumpling     | "what went down the sink at Easter"   | [:cook]
+  valves       | "which valve is the polite one"       | [:grimble]
   combination  | "the combination of the safe"         | []
 }
 

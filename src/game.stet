@@ -44,6 +44,7 @@ spec fn Order.moves(self, item: Item) -> Bool {
 pub type Refusal =
   | unfit(Pair, Task, Missing)
   | already_done(Task)
+  | not_today(Task)
   | already_there(Pair, Room)
   | already_holding(Pair, Item)
   | not_holding(Pair, Item)
@@ -100,12 +101,15 @@ pub fn Game.new(seed: Int) -> Game {
 pub fn Game.is_teatime(self) -> Bool { @turn >= arrival_turn }
 
 pub fn Game.is_over(self) -> Bool {
-  spec is_all_done = every task: Task { @house.done.has(task) }
+  spec is_all_done = every task: Task {
+    if @house.agenda.has(task) { @house.done.has(task) }
+  }
+
   spec is_everyone_home = every body: Body { @house.head_on(body) == body.owner }
   claim result == (@turn == 30 or (is_all_done and is_everyone_home))
 
   @turn == last_turn
-    or (Task.all.all(task => @house.done.has(task)) and @house.matched_count() == 5)
+    or (not Task.all.any(task => @house.is_to_do(task)) and @house.matched_count() == 5)
 }
 
 // How many orders it will be until the tickled head sneezes.
@@ -123,6 +127,7 @@ pub fn Game.restless(self) -> Body? {
 pub spec fn Game.allows(self, order: Order) -> Bool {
   match order {
     :perform(body, task) => @house.is_fit(body, task)
+      and @house.agenda.has(task)
       and not @house.done.has(task)
       and (task.kind is :chore or @turn >= 20)
     :go(body, room) => @house.room_of(body) != room
@@ -144,6 +149,7 @@ spec fn Game.bears_out(self, order: Order, refusal: Refusal) -> Bool {
       and not @house.is_fit(body, task)
       and @house.lacks_exactly(body, task, lacks)
     (:perform(_, task), :already_done(named)) => named == task and @house.done.has(task)
+    (:perform(_, task), :not_today(named)) => named == task and not @house.agenda.has(task)
     (:perform(_, task), :inspector_not_here) => task.kind is :request and @turn < 20
     (:go(body, room), :already_there(pair, named)) =>
       pair == @house.pair(body) and named == room and @house.room_of(body) == room
@@ -202,6 +208,8 @@ pub fn Game.play(edit self, order: Order) -> List<Event> {
   claim every task: Task {
     if (old @house).done.has(task) { @house.done.has(task) }
   }
+
+  claim @house.agenda == (old @house).agenda
 
   // The one thing that's ever learned is the combination, by the head that silences the parrot.
   claim every head: Head, fact: Fact {
@@ -328,6 +336,7 @@ fn Game.obey(edit self, order: Order) -> List<Event> {
 
 fn Game.perform(edit self, body: Body, task: Task) -> Event {
   pair = @house.pair(body)
+  if not @house.agenda.has(task) { fail Refusal.not_today(task) }
   if @house.done.has(task) { fail Refusal.already_done(task) }
   if task.kind is :request and not @is_teatime() { fail Refusal.inspector_not_here }
   if @house.attempt(body, task) is some(missing) { fail Refusal.unfit(pair, task, missing) }

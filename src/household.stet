@@ -1,8 +1,9 @@
 // Which head is on which body, where each body is, who knows and holds what, and what's been done.
-import ./agenda { Task, prerequisite }
+import ./agenda { Agenda, Task, prerequisite }
 import ./cast { Body, Fact, Head, Item, Pair, Room }
 
 pub type Household {
+  pub readonly agenda: Agenda,
   heads: [Head; 5],     // by body
   rooms: [Room; 5],     // by body
   holders: [Body?; 5],  // by item
@@ -11,9 +12,14 @@ pub type Household {
 }
   // Each body has one place for a head, and each head is in exactly one of those places.
   claim every head: Head { @heads.count(each => each == head) == 1 }
-  // Everything is in somebody's pocket, apart from the teapot until the safe is opened.
+  // Everything is in somebody's pocket, apart from the teapot while there's a safe to open.
   claim every item: Item {
-    (@holders[Int(item)] is none) == (item is :teapot and not @done.has(:safe))
+    (@holders[Int(item)] is none)
+      == (item is :teapot and @agenda.has(:safe) and not @done.has(:safe))
+  }
+  // Nobody does a chore that's off the list.
+  claim every task: Task {
+    if @done.has(task) { @agenda.has(task) }
   }
 
 // Everyone is in one piece, and alone in their usual room.
@@ -25,7 +31,12 @@ pub fn Household.new() -> Household {
     if item.starts_in_pocket { holders[Int(item)] = item.keeper }
   }
 
-  Household { heads: by_body(body => body.owner), rooms: by_body(body => body.haunt), holders }
+  Household {
+    agenda: Agenda.ordinary(),
+    heads: by_body(body => body.owner),
+    rooms: by_body(body => body.haunt),
+    holders,
+  }
 }
 
 pub fn Household.head_on(self, body: Body) -> Head { @heads[Int(body)] }
@@ -41,6 +52,8 @@ pub fn Household.pair(self, body: Body) -> Pair { Pair { head: @head_on(body), b
 pub fn Household.matched_count(self) -> Int { Body.all.count(body => @pair(body).is_matched()) }
 pub fn Household.room_of(self, body: Body) -> Room { @rooms[Int(body)] }
 pub fn Household.holder(self, item: Item) -> Body? { @holders[Int(item)] }
+
+pub fn Household.is_to_do(self, task: Task) -> Bool { @agenda.has(task) and not @done.has(task) }
 
 pub fn Household.pockets(self, body: Body) -> List<Item> {
   Item.all.filter(item => @holder(item) == body)
@@ -123,7 +136,7 @@ pub fn Household.missing(self, body: Body, task: Task) -> Missing? {
   }
 
   if task.tool is some(tool) and @holder(tool) != body { missing.tool = tool }
-  if prerequisite(task) is some(first) and not @done.has(first) { missing.first = first }
+  if prerequisite(task) is some(first) and @is_to_do(first) { missing.first = first }
   if missing == (Missing { knowledge: false, ability: false }) { none } else { missing }
 }
 
@@ -132,7 +145,12 @@ pub spec fn Household.lacks_exactly(self, body: Body, task: Task, lacks: Missing
   knows_how = @knows(@head_on(body), task.fact)
   able = body.ability == task.ability
   equipped = if task.tool is some(tool) { @holder(tool) == body } else { true }
-  in_order = if prerequisite(task) is some(first) { @done.has(first) } else { true }
+  in_order = if prerequisite(task) is some(first) {
+    @done.has(first) or not @agenda.has(first)
+  } else {
+    true
+  }
+
   lacks.knowledge == (not knows_how)
     and lacks.ability == (not able)
     and lacks.tool == (if equipped { none } else { task.tool })
@@ -145,6 +163,8 @@ pub spec fn Household.is_fit(self, body: Body, task: Task) -> Bool {
 
 // Goes to the task's room and does it, or else returns what's missing.
 pub fn Household.attempt(edit self, body: Body, task: Task) -> Missing? {
+  proved require @agenda.has(task)
+
   claim (result is none) == (old self).is_fit(body, task)
   claim if result is none { @done == old @done + [task] } else { identical(self, old self) }
   claim if result is some(lacks) { (old self).lacks_exactly(body, task, lacks) }

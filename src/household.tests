@@ -91,6 +91,28 @@ test "a secret leaves with the head that heard it, and the teapot stays with the
 }
 
 test "a task needs the thing that its story mentions" {
-  expect Task.all.filter_map(task => task.tool.map(tool => "{task.name}: {tool.name}"))
-    == ["range: matches", "parrot: toffee", "still: keys", "tea: teapot", "deeds: keys"]
+  expect Task.all.filter_map(task => task.tool.map(tool => "{task.name}: {tool.name}")) == [
+    "range: matches",
+    "parrot: toffee",
+    "still: keys",
+    "piano: keys",
+    "shell: handkerchief",
+    "drain: matches",
+    "tea: teapot",
+    "deeds: keys",
+  ]
+}
+
+test "each of the new chores has its room, its one head and its body" {
+  (task, room, head, ability) = each(
+    (Task.clock, Room.hall, Head.pip, "nimble"),
+    (Task.portrait, Room.parlour, Head.maud, "tall"),
+    (Task.piano, Room.parlour, Head.pip, "strong"),
+    (Task.shell, Room.study, Head.colonel, "nimble"),
+    (Task.drain, Room.cellar, Head.cook, "small"),
+    (Task.boiler, Room.cellar, Head.grimble, "heatproof"),
+  )
+  expect task.room == room and task.ability.name == ability
+  expect Head.all.filter(each => Household().knows(each, task.fact)) == [head]
+  expect Task.all.count(other => other.fact == task.fact) == 1
 }

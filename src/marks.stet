@@ -53,8 +53,9 @@ pub fn total(game: Game) -> Int {
   claim result == shown.chores + shown.hospitality + shown.heads + shown.sneezes
   claim result <= 100
   claim if result == 100 {
-    (every task: Task { game.house.done.has(task) })
-      and every body: Body { game.house.head_on(body) == body.owner }
+    (every task: Task {
+      if game.house.agenda.has(task) { game.house.done.has(task) }
+    }) and every body: Body { game.house.head_on(body) == body.owner }
   }
 
   lines = sheet(game)

@@ -94,6 +94,9 @@ pub fn refuse(edit page: Page, refusal: Refusal) {
   match refusal {
     :unfit(pair, task, missing) => tell_missing(edit page, pair, task, missing)
     :already_done(task) => page.say("Nobody is going to {scenes.errand(task)} twice.")
+    :not_today(task) => page.say(
+      "There's no need to {scenes.errand(task)}. That has been seen to, and is not on today's list."
+    )
     :already_there(pair, room) => page.say("{pair_name(pair)} is in the {room.name} already.")
     :already_holding(pair, item) => page.say("{pair_name(pair)} has the {item.name} already.")
     :not_holding(pair, item) =>

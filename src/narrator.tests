@@ -64,6 +64,7 @@ test "a refusal blames the head for the knowledge, and the body for the ability"
 
 test refusal_text {
   :already_done(:cake)                 => "Nobody is going to bake the cake twice."
+  :not_today(:drain)                   => "There's no need to clear the drain. That has been seen to, and is not on today's list."
   :already_there(pip_on_maud, :hall)   => "Pip-on-Maud is in the hall already."
   :already_holding(pip_on_maud, :keys) => "Pip-on-Maud has the keys already."
   :not_holding(pip_on_maud, :keys)     => "Pip-on-Maud tries every pocket, and finds no keys."

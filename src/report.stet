@@ -9,7 +9,7 @@ pub fn write(edit page: Page, game: Game) {
   page.say("The Inspector brushes the pepper from his hat, and reads out his report.")
   page.gap()
   for task in Task.all {
-    if not game.house.done.has(task) { page.quote("Item", complaint(task)) }
+    if game.house.is_to_do(task) { page.quote("Item", complaint(task)) }
   }
 
   for body in Body.all {
@@ -43,6 +43,12 @@ table complaint(task: Task) -> Str {
   :parrot     => "Was called a jumped-up drain-sniffer, from above."
   :safe       => "Told that there is silver. Have been told that before."
   :still      => "Cellar went \"bloop\". Was assured that it was the damp."
+  :clock      => "Hall clock struck nineteen. Something in it said \"ribbit\"."
+  :portrait   => "Put my foot through an ancestor. Was told he had had worse."
+  :piano      => "Tried middle C. It squelched."
+  :shell      => "Study doorstop is ticking. Did not inspect the study."
+  :drain      => "Cellar is tidal."
+  :boiler     => "Pipes knocked throughout. Said \"Come in\" twice."
   :tea        => "Came to tea. Did not get any."
   :armchair   => "Conducted the inspection from inside a chair."
   :deeds      => "No evidence that any of these people live here."

@@ -66,7 +66,8 @@ test "the complaints are of just what's wrong" (seed: Int, stretches: List<Stret
   game = afternoons.finished(seed, stretches)
   text = written(game).lines.map(line => line.trim()).join(" ")
   for task in Task.all {
-    expect text.contains(complaint(task)) == not game.house.done.has(task)
+    expect text.contains(complaint(task))
+      == (game.house.agenda.has(task) and not game.house.done.has(task))
   }
 
   for body in Body.all {

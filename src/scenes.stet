@@ -9,6 +9,12 @@ pub table errand(task: Task) -> Str {
   :parrot     => "silence the parrot"
   :safe       => "open the safe"
   :still      => "hide the still"
+  :clock      => "mend the clock"
+  :portrait   => "hang the portrait"
+  :piano      => "empty the piano"
+  :shell      => "defuse the shell"
+  :drain      => "clear the drain"
+  :boiler     => "bleed the boiler"
   :tea        => "pour the tea"
   :armchair   => "open the armchair"
   :deeds      => "produce the deeds"
@@ -28,6 +34,20 @@ pub fn trouble(task: Task) -> Text {
     :safe => "The silver teapot is in the study safe, which has a dial the size of a shirt button."
     :still => "Behind the locked door of the cellar is a gin still. It weighs as much as a pony, "
       + "and belongs to nobody."
+    :clock =>
+      "The hall clock has lost its cuckoo, and something damp comes out on the hour instead. "
+        + "The springs are as fine as eyelashes, and nobody has been near it, honestly."
+    :portrait => "Sir Hector has fallen off the parlour wall. His nail is eleven feet up, and he "
+      + "has so much beard, and so much hair, that he has twice been hung as a haystack."
+    :piano => "The parlour piano is locked, weighs twice what it did when it was bought, and has "
+      + "begun to attract wasps. It will take the keys. Not those keys."
+    :shell => "The study doorstop, a souvenir of the Khyber, has started to tick. It is thick with "
+      + "pepper, and had better be wiped with a handkerchief by someone who won't fumble."
+    :drain =>
+      "Something is lodged a long way up the cellar drain, and the coal is afloat. The pipe "
+        + "is ten inches wide, and so dark that it will take matches."
+    :boiler => "The cellar boiler is glowing, and knocks like a bailiff. It has seven scalding "
+      + "valves. Six of them come out in the spare bed."
     :tea => "He would like his tea from the silver pot, in one of the eggshell cups."
     :armchair => "He sits down in the patent armchair, which shuts."
     :deeds => "He asks to see the deeds of the house, which are filed somewhere near the ceiling."
@@ -52,6 +72,23 @@ pub fn triumph(task: Task) -> Text {
       + "safe open with an ease that raises questions. The silver teapot goes into a skirt pocket."
     :still => "unlocks the cellar, coughs at a particular brick, and carries the still through the "
       + "wall on five fingertips, like a tray of sherry."
+    :clock =>
+      "takes the cuckoo out of a hall umbrella, where anyone might have left it, and has it "
+        + "back on its spring like a lady threading a needle. The newt is given a month's wages."
+    :portrait =>
+      "finds Sir Hector's disapproving end, and hangs him in the parlour without troubling "
+        + "a chair. It is now clear that the one on the left is the horse."
+    :piano =>
+      "unlocks the parlour piano, turns it over, and thumps it like a sauce bottle. Out come "
+        + "three years of rice pudding, in one piece, in the shape of a piano. It is in better tune."
+    :shell =>
+      "wipes the shell with the handkerchief, bawls \"Steady, the study!\" and draws the fuse "
+        + "with the little finger raised. \"Or was it the other end?\" Five heads listen. It was not."
+    :drain => "strikes a match, goes up the cellar drain, and calls something by name. The Easter "
+      + "dumpling comes quietly. It hasn't a mark on it, and will do for Sunday."
+    :boiler =>
+      "takes the fourth valve in a bare hand, and asks if there will be anything further. The "
+        + "boiler lets out one long, vulgar note, heard in two parishes. \"Very good, sir.\""
     :tea => "pours from the silver pot at the exact height due to a civil servant of the second "
       + "grade. The Inspector has never been so beautifully put in his place."
     :armchair =>

@@ -69,6 +69,7 @@ pub fn Sentence.roundabout_lines(self, house: Household, bystander: Mention) -> 
 // The questions that the narrator has to ask about the line, in order, each with its answer.
 pub fn Sentence.questions(self, house: Household) -> List<(Text, Text)> {
   var all = List<(Text, Text)>()
+  if @is_unaddressed() and @deed is :perform(task) and not house.agenda.has(task) { return all }
   if @is_unaddressed() { all.push(("Who is to do that?", @actor.words(house))) }
   if @actor.question(house) is some(asked) { all.push(asked) }
   if @deed is :sneeze_at(target) | :give(_, target) | :fetch_from(_, target)

@@ -1,7 +1,7 @@
 // The conversation with the player: a line goes in, and a page comes out.
 import ./bickering { Bickering }
 import ./cast { Head, Pair }
-import ./game { Game, Order }
+import ./game { Game, Order, Refusal }
 import ./hints
 import ./names { NoSuchPair, Question }
 import ./narrator
@@ -162,14 +162,23 @@ fn Session.answer_verb(edit self, edit page: Page, verb: Verb) {
 fn Session.consider(edit self, edit page: Page, draft: Draft) {
   proved require @pending is none and not @game.is_over()
 
-  // A doubt is put to the player, and the order is kept for the answer.
+  // A doubt is put to the player, and the order is kept for the answer. But nobody is sought for a
+  // chore that's off the list.
   claim if names.resolve((old @game).house, draft) fails Question(doubted) {
-    Session.ask(question: doubted) called and @pending == (draft, doubted)
+    if doubted is :who
+        and draft.action is :perform(task)
+        and not (old @game).house.agenda.has(task) {
+      narrator.refuse(refusal: Refusal.not_today(task)) called and @pending is none
+    } else {
+      Session.ask(question: doubted) called and @pending == (draft, doubted)
+    }
   }
 
   order = names.resolve(@game.house, draft) catch doubt {
     match doubt {
       NoSuchPair(named) => page.say(correction(named.pair))
+      Question(:who) if draft.action is :perform(task) and not @game.house.agenda.has(task) =>
+        narrator.refuse(edit page, :not_today(task))
       Question(question) => {
         @pending = (draft, question)
         @ask(edit page, question)

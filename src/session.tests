@@ -206,6 +206,27 @@ test "the safe says who has learned the combination, wherever that head goes" {
   expect text.contains("Cook's head knows the combination") and not text.contains("forgotten")
 }
 
+test "the new chores aren't the ordinary day's" {
+  errand = scenes.errand(each(Task.clock, :portrait, :piano, :shell, :drain, :boiler))
+  var session = Session(1)
+  expect session.hear(each("pip b, ", "") + errand).ends_with("is not on today's list.")
+  expect session.pending is none and session.hear("look").contains("3:00")
+  expect not session.hear("list").contains(errand)
+  expect session.hear("ask about {errand}").starts_with("That has been seen to")
+}
+
+test "on the ordinary day, ASK gives none of the new secrets" {
+  var session = Session(1)
+  expect session.hear("ask")
+    == [
+      "Aunt Maud's head knows what is stuffed up the chimney and how to pour for a Government man.",
+      "The Colonel's head knows how to light a fire in a monsoon and how to get a field gun out of a bog.",
+      "Grimble's head knows which cellar wall is false and where the deeds are filed.",
+      "Cook's head knows the recipe for seed cake, the recipe for crumpets and the one word that shocks the parrot.",
+      "Pip's head knows the one word that shocks the parrot and where the ferret takes things.",
+    ].join(" ")
+}
+
 // A conversation that begins partway through a drawn game.
 fn partway(seed: Int, stretches: [Stretch]) -> Session {
   Session { game: afternoons.unfinished(seed, stretches) }
@@ -248,8 +269,9 @@ test "ASK and LOOK tell of the named person's own halves, wherever those are" (
       expect text.contains("{title}'s head knows") == tells_of_head
       expect text.contains("{title}'s body has {body.ability.need}") == tells_of_body
       for fact in Fact.all {
+        is_needed = Task.all.any(task => task.fact == fact and house.agenda.has(task))
         expect text.contains(fact.topic.lower_ascii())
-          == (tells_of_head and house.knows(head, fact))
+          == (tells_of_head and is_needed and house.knows(head, fact))
       }
 
       for item in Item.all {

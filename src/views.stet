@@ -58,7 +58,7 @@ fn forecast(game: Game) -> List<Text> {
 }
 
 pub fn task_list(edit page: Page, game: Game) {
-  for task in Task.all {
+  for task in game.house.agenda.tasks() {
     if task.kind is :request and not game.is_teatime() { continue }
     tick = if game.house.done.has(task) { "x" } else { " " }
     tool = if task.tool is some(item) { ", with the {item.name}" } else { "" }
@@ -71,7 +71,7 @@ pub fn task_list(edit page: Page, game: Game) {
 
 pub fn explain(edit page: Page, game: Game, task: Task) {
   page.say(
-    if game.house.done.has(task) {
+    if not game.house.is_to_do(task) {
       "That has been seen to, and is best not looked at closely."
     } else if task.kind is :request and not game.is_teatime() {
       "Nothing is wrong with that. Yet."
@@ -90,8 +90,12 @@ fn who_knows_combination(house: Household) -> Text {
   }
 }
 
+// A head keeps quiet about secrets that none of the day's tasks needs.
 pub fn knowledge(edit page: Page, house: Household, head: Head) {
-  topics = Fact.all.filter(fact => house.knows(head, fact)).map(fact => copy fact.topic)
+  needed = house.agenda.tasks().map(task => task.fact)
+  topics = Fact.all
+    .filter(fact => needed.has(fact) and house.knows(head, fact))
+    .map(fact => copy fact.topic)
   page.say("{head_name(head)} knows {listed(topics)}.")
 }
 

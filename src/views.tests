@@ -49,7 +49,8 @@ test "the board and the list show the game as it is" (seed: Int, stretches: List
   task_list(edit tasks, game)
   for task in Task.all {
     found = tasks.lines.find_where(line => line.contains(scenes.errand(task)))
-    expect (found is not none) == (task.kind is :chore or game.turn >= 20)
+    expect (found is not none)
+      == (house.agenda.has(task) and (task.kind is :chore or game.turn >= 20))
     at = found else continue
     expect tasks.lines[at].contains("[x]") == house.done.has(task)
     expect tasks.lines[at].ends_with(task.fact.topic)

@@ -50,6 +50,12 @@ table task_words(task: Task) -> Str {
   :parrot     => "parrot bird silence hush"
   :safe       => "safe crack"
   :still      => "still gin hide"
+  :clock      => "clock mend"
+  :portrait   => "portrait hang"
+  :piano      => "piano empty"
+  :shell      => "shell defuse"
+  :drain      => "drain clear"
+  :boiler     => "boiler bleed"
   :tea        => "tea pour"
   :armchair   => "armchair chair free"
   :deeds      => "deeds produce"
