@@ -1,9 +1,10 @@
+import ./agenda { Day }
 import ./afternoons { Stretch }
 import ./cast { Item }
 import ./marks
 
-test "advice is never refused" (seed: Int, blunders: List<Order>) {
-  var game = Game(seed)
+test "advice is never refused" (seed: Int, day: Day, blunders: List<Order>) {
+  var game = Game(seed, day)
   for order in blunders {
     if not game.is_over() {
       _ = game.play(order) catch _ { [] }
@@ -29,8 +30,12 @@ test "a chore that's done during tea earns half marks" {
   expect marks.for_task(game, :chimney) == 5 and marks.for_task(game, :range) == 0
 }
 
-test "a sneeze that the adviser warns of would come" (seed: Int, stretches: List<Stretch>) {
-  var game = afternoons.unfinished(seed, stretches)
+test "a sneeze that the adviser warns of would come" (
+  seed: Int,
+  day: Day,
+  stretches: List<Stretch>,
+) {
+  var game = afternoons.unfinished(seed, day, stretches)
   while not game.is_over() {
     is_warned = advise(game).aim is :stifling
     events = game.play(:wait)
@@ -40,10 +45,11 @@ test "a sneeze that the adviser warns of would come" (seed: Int, stretches: List
 
 test "no last order earns more than the one that's advised" (
   seed: Int,
+  day: Day,
   stretches: List<Stretch>,
   others: List<Order>,
 ) {
-  for start in afternoons.states(seed, stretches).last_items(3) {
+  for start in afternoons.states(seed, day, stretches).last_items(3) {
     var game = copy start
     while game.turn < 29 and not game.is_over() { _ = game.play(:wait) }
     if game.is_over() { continue }
@@ -59,8 +65,9 @@ test "no last order earns more than the one that's advised" (
 
 // Each moment of tea in a drawn game. The player lets the Inspector in, ready or not, blunders
 // about, and then waits.
-fn teatimes(seed: Int, stretches: [Stretch], blunders: [Order]) -> List<Game> {
-  var all = afternoons.states(seed, stretches), game = afternoons.unfinished(seed, stretches)
+fn teatimes(seed: Int, day: Day, stretches: [Stretch], blunders: [Order]) -> List<Game> {
+  var all = afternoons.states(seed, day, stretches)
+  var game = afternoons.unfinished(seed, day, stretches)
   for order in [Order.let_in] + blunders + List.filled(10, Order.wait) {
     if game.is_over() or order is :show_out { continue }
     _ = game.play(order) catch _ { continue }
@@ -77,10 +84,11 @@ fn marks_at_goodbye(take game: Game) -> Int {
 
 test "following the advice during tea ends with no less than GOODBYE at any point" (
   seed: Int,
+  day: Day,
   stretches: List<Stretch>,
   blunders: List<Order>,
 ) {
-  for start in teatimes(seed, stretches, blunders) {
+  for start in teatimes(seed, day, stretches, blunders) {
     var game = copy start, most = marks_at_goodbye(start)
     while not game.is_over() {
       most = max(most, marks_at_goodbye(game))
@@ -112,10 +120,11 @@ fn every_order() -> List<Order> {
 
 test "GOODBYE is advised only if no order before it would earn more" (
   seed: Int,
+  day: Day,
   stretches: List<Stretch>,
   blunders: List<Order>,
 ) {
-  for game in teatimes(seed, stretches, blunders) {
+  for game in teatimes(seed, day, stretches, blunders) {
     if advise(game).order is not :show_out { continue }
     for order in every_order() {
       var other = copy game

@@ -1,4 +1,5 @@
 // Drawn games, for other modules' tests.
+import ./agenda { Day }
 import ./advice
 import ./game { Game, Order }
 
@@ -7,8 +8,8 @@ pub type Streak = Int where 0 <= it <= 12
 pub data Stretch { whim: Order, advised: Streak }
 
 // Every state that the game passes through, from its start.
-pub fn states(seed: Int, stretches: [Stretch]) -> List<Game> {
-  var game = Game(seed)
+pub fn states(seed: Int, day: Day, stretches: [Stretch]) -> List<Game> {
+  var game = Game(seed, day)
   var all: List<Game> = [game]
   for stretch in stretches {
     for step in 0..=stretch.advised {
@@ -23,13 +24,14 @@ pub fn states(seed: Int, stretches: [Stretch]) -> List<Game> {
 }
 
 // The game at its end, if the player only waits after those stretches.
-pub fn finished(seed: Int, stretches: [Stretch]) -> Game {
-  var game = states(seed, stretches).last() else panic("a game has a start")
+pub fn finished(seed: Int, day: Day, stretches: [Stretch]) -> Game {
+  var game = states(seed, day, stretches).last() else panic("a game has a start")
   while not game.is_over() { _ = game.play(:wait) }
   game
 }
 
 // The last state in which there's still an order to give.
-pub fn unfinished(seed: Int, stretches: [Stretch]) -> Game {
-  states(seed, stretches).last_where(game => not game.is_over()) else panic("a game has a start")
+pub fn unfinished(seed: Int, day: Day, stretches: [Stretch]) -> Game {
+  states(seed, day, stretches).last_where(game => not game.is_over())
+    else panic("a game has a start")
 }

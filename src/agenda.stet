@@ -1,6 +1,8 @@
 // What has to be done: six chores before the Inspector comes, and five requests at tea.
+import random
 import ./cast { Ability, Fact, Item, Room }
 
+pub type Day = ordinary | thursday
 pub type Kind = chore | request
 
 pub table Task | kind: Kind | room: Room | fact: Fact   | ability: Ability | tool: Item? = none {
@@ -42,6 +44,16 @@ fn is_fair(chores: [Task]) -> Bool {
 
 pub fn Agenda.ordinary() -> Agenda {
   Agenda { chores: [:chimney, :range, :cake, :parrot, :safe, :still] }
+}
+
+// This has a generator of its own, so that a seed's shuffle and tickles are the same on either day.
+pub fn Agenda.drawn(seed: Int) -> Agenda {
+  var rng = random.stream(seed, 1)
+  all_chores = Task.all.filter(task => task.kind is :chore)
+  loop {
+    chores = rng.sample(all_chores, 6)
+    if is_fair(chores) { return Agenda { chores } }
+  }
 }
 
 pub fn Agenda.has(self, task: Task) -> Bool { task.kind is :request or @chores.has(task) }

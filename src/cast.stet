@@ -59,10 +59,10 @@ pub table Fact | topic: Str                            | first_known_by: List<He
 }
 
 // `keeper` is the body in whose pockets a thing properly belongs.
-pub table Item | keeper: Body | starts_in_pocket: Bool = true {
+pub table Item | keeper: Body | is_kept_in_safe: Bool = false {
   handkerchief | :maud
   matches      | :colonel
   keys         | :grimble
   toffee       | :pip
-  teapot       | :cook        | false
+  teapot       | :cook        | true
 }

@@ -1,7 +1,7 @@
 // One afternoon: the orders, the clock, and the sneezes and habits that nobody asked for. It
 // reports what happens as events, and leaves the words to the narrator.
 import random
-import ./agenda { Task }
+import ./agenda { Agenda, Day, Task }
 import ./cast { Body, Fact, Head, Item, Pair, Room }
 import ./habits
 import ./household { Household, Missing }
@@ -76,6 +76,7 @@ pub type Event =
   | inspector_arrived
 
 pub type Game {
+  pub readonly day: Day = :ordinary,
   pub readonly house: Household,
   pub readonly turn: Turn = 0,
   pub readonly tickled: Head,
@@ -89,13 +90,18 @@ pub type Game {
   }
 
 // The pepper has just been spilled, and nobody has their own head.
-pub fn Game.new(seed: Int) -> Game {
+pub fn Game.new(seed: Int, day: Day = :ordinary) -> Game {
   claim every body: Body { result.house.head_on(body) != body.owner }
 
-  var rng = random.new(seed), house = Household()
+  agenda = match day {
+    :ordinary => Agenda.ordinary()
+    :thursday => Agenda.drawn(seed)
+  }
+
+  var rng = random.new(seed), house = Household(agenda)
   while house.matched_count() > 0 { house.sneeze(Body.all[rng.below(5)]) }
   tickled = Head.all[rng.below(5)]
-  Game { house, tickled, rng }
+  Game { day, house, tickled, rng }
 }
 
 pub fn Game.is_teatime(self) -> Bool { @turn >= arrival_turn }

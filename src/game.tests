@@ -6,8 +6,8 @@ fn calm_game(turn: Turn = 0) -> Game {
   Game { house: Household(), turn, tickled: :cook, rng: random.new(1) }
 }
 
-test "nobody starts with their own head" (seed: Int) {
-  game = Game(seed)
+test "nobody starts with their own head" (seed: Int, day: Day) {
+  game = Game(seed, day)
   expect Body.all.all(body => game.house.head_on(body) != body.owner)
 }
 
@@ -159,8 +159,12 @@ fn Event.pairs_named(self) -> List<Pair> {
   }
 }
 
-test "every event is true, and nothing moves without one" (seed: Int, orders: List<Order>) {
-  var game = Game(seed)
+test "every event is true, and nothing moves without one" (
+  seed: Int,
+  day: Day,
+  orders: List<Order>,
+) {
+  var game = Game(seed, day)
   var heads = Map.of(Body.all, body => (body, game.house.head_on(body)))
   var rooms = Map.of(Body.all, body => (body, body.haunt))
   var holders = Map.of(Item.all, item => (item, game.house.holder(item)))
@@ -250,4 +254,14 @@ fn Game.fingerprint(self) -> Text {
   listeners = Head.all.filter(head => @house.knows(head, :combination))
   progress = Task.all.map(task => (@house.done.has(task), @done_in_time.has(task)))
   "{@turn} {@tickled} {@sneezes_seen} {people} {listeners} {progress}"
+}
+
+test "a seed has the same opening shuffle and tickles on either day" (seed: Int) {
+  var ordinary = Game(seed), thursday = Game(seed, :thursday)
+  expect Body.all.all(body => ordinary.house.pair(body) == thursday.house.pair(body))
+  while not ordinary.is_over() {
+    expect ordinary.tickled == thursday.tickled
+    _ = ordinary.play(:wait)
+    _ = thursday.play(:wait)
+  }
 }

@@ -23,16 +23,16 @@ pub type Household {
   }
 
 // Everyone is in one piece, and alone in their usual room.
-pub fn Household.new() -> Household {
+pub fn Household.new(take agenda: Agenda = Agenda.ordinary()) -> Household {
   claim every body: Body { result.head_on(body) == body.owner }
 
   var holders: [Body?; 5] = [none; 5]
   for item in Item.all {
-    if item.starts_in_pocket { holders[Int(item)] = item.keeper }
+    if not (item.is_kept_in_safe and agenda.has(:safe)) { holders[Int(item)] = item.keeper }
   }
 
   Household {
-    agenda: Agenda.ordinary(),
+    agenda,
     heads: by_body(body => body.owner),
     rooms: by_body(body => body.haunt),
     holders,

@@ -3,12 +3,14 @@ must only panic explicitly
 
 import cli
 import io
+import ./agenda { Day }
 import ./page { Page }
 import ./session { Session }
 
 // Bless You, Whoever You Are: a household farce. Type HELP once it has begun.
 data Options {
-  seed: Int?,  // play the same afternoon each time
+  seed: Int?,      // play the same afternoon each time
+  thursday: Bool,  // play the return visit, with other chores and a net
 }
 
 Options is cli.Cli { seed as "--seed N" }
@@ -18,8 +20,8 @@ fn show(page: Page) {
   if not page.lines.is_empty() { Console.print("") }
 }
 
-fn play(seed: Int) {
-  var session = Session(seed), input = io.stdin()
+fn play(seed: Int, day: Day) {
+  var session = Session(seed, day), input = io.stdin()
   is_interactive = Terminal.is_terminal(:input) and Terminal.is_terminal(:output)
   show(session.opening())
   while not session.is_over() {
@@ -32,6 +34,7 @@ fn play(seed: Int) {
 fn main() -> u8 {
   options = cli.read<Options>("bless-you") catch e { return cli.report(e) }
   seed = options.seed else Random.below(Int.max_value())
-  play(seed) catch e { return io.report(1, "bless-you: {e}") }
+  day: Day = if options.thursday { :thursday } else { :ordinary }
+  play(seed, day) catch e { return io.report(1, "bless-you: {e}") }
   0
 }

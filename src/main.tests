@@ -17,3 +17,13 @@ test "a seed repeats an afternoon, and has to be a number" with scenarios {
     expect run_command("--seed cake").exit_code == 2
   })
 }
+
+test "Thursday has its own prologue, which warns of the net" with scenarios {
+  scenarios.run(main, autostart: false, () => {
+    thursday = run_command("--thursday --seed 1")
+    expect thursday.exit_code == 0
+      and thursday.stdout.starts_with("BLESS YOU, WHOEVER YOU ARE: THURSDAY\n")
+    expect thursday.stdout.contains("keep out of the net")
+    expect thursday == run_command("--seed 1 --thursday")
+  })
+}

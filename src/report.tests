@@ -1,3 +1,4 @@
+import ./agenda { Day }
 import ./afternoons { Stretch }
 import ./game { Order }
 
@@ -27,9 +28,10 @@ fn figures(page: Page) -> List<(Text, Int)> {
 
 test "the printed marks are those that HELP promises, and add up" (
   seed: Int,
+  day: Day,
   stretches: List<Stretch>,
 ) {
-  game = afternoons.finished(seed, stretches)
+  game = afternoons.finished(seed, day, stretches)
   done = game.house.done
   chores = 5 * done.count(task => task.kind is :chore) + 5 * game.done_in_time.size
   hospitality = 5 * done.count(task => task.kind is :request)
@@ -62,8 +64,8 @@ test "a sneeze in the parlour takes off five marks, even below zero" {
   expect figures(written(game)).map(row => row.1) == [0, 0, 3, -5, -2]
 }
 
-test "the complaints are of just what's wrong" (seed: Int, stretches: List<Stretch>) {
-  game = afternoons.finished(seed, stretches)
+test "the complaints are of just what's wrong" (seed: Int, day: Day, stretches: List<Stretch>) {
+  game = afternoons.finished(seed, day, stretches)
   text = written(game).lines.map(line => line.trim()).join(" ")
   for task in Task.all {
     expect text.contains(complaint(task))

@@ -1,4 +1,5 @@
 // The conversation with the player: a line goes in, and a page comes out.
+import ./agenda { Day }
 import ./bickering { Bickering }
 import ./cast { Head, Pair }
 import ./game { Game, Order, Refusal }
@@ -12,6 +13,7 @@ import ./views
 import ./vocabulary { Verb }
 
 const prologue: Str = embed "prologue.txt"
+const thursday_prologue: Str = embed "thursday_prologue.txt"
 const help: Str = embed "help.txt"
 
 pub type Session {
@@ -28,14 +30,14 @@ pub type Session {
     names.first_unclear(@game.house, draft) == member
   }
 
-pub fn Session.new(seed: Int) -> Session { Session { game: Game(seed) } }
+pub fn Session.new(seed: Int, day: Day = :ordinary) -> Session { Session { game: Game(seed, day) } }
 pub fn Session.is_over(self) -> Bool { @has_quit or @game.is_over() }
 
 pub fn Session.opening(self) -> Page {
   proved require not @is_over()
 
   var page = Page()
-  page.paste(prologue)
+  page.paste(if @game.day is :thursday { thursday_prologue } else { prologue })
   page.gap()
   views.task_list(edit page, @game)
   page.gap()

@@ -140,8 +140,12 @@ type Babble =
   | tea
   | zzz
 
-test "any babble gets a reply that fits the screen" (seed: Int, lines: List<List<Babble>>) {
-  var session = Session(seed)
+test "any babble gets a reply that fits the screen" (
+  seed: Int,
+  day: Day,
+  lines: List<List<Babble>>,
+) {
+  var session = Session(seed, day)
   for words in lines {
     if session.is_over() { break }
     reply = session.reply(words.map(word => word.name).join(" "))
@@ -172,8 +176,8 @@ test "typing what the hints say plays a whole game" {
 }
 
 // A slash parts the lines that have been typed.
-fn after_typing(seed: Int, lines: Str) -> Session {
-  var session = Session(seed)
+fn after_typing(seed: Int, lines: Str, day: Day = :ordinary) -> Session {
+  var session = Session(seed, day)
   for line in lines.split('/') { _ = session.reply(line) }
   session
 }
@@ -228,12 +232,16 @@ test "on the ordinary day, ASK gives none of the new secrets" {
 }
 
 // A conversation that begins partway through a drawn game.
-fn partway(seed: Int, stretches: [Stretch]) -> Session {
-  Session { game: afternoons.unfinished(seed, stretches) }
+fn partway(seed: Int, day: Day, stretches: [Stretch]) -> Session {
+  Session { game: afternoons.unfinished(seed, day, stretches) }
 }
 
-test "\"Which half?\" says where each half really is" (seed: Int, stretches: List<Stretch>) {
-  var session = partway(seed, stretches)
+test "\"Which half?\" says where each half really is" (
+  seed: Int,
+  day: Day,
+  stretches: List<Stretch>,
+) {
+  var session = partway(seed, day, stretches)
   house = session.game.house
   for carrier in Body.all {
     member = house.head_on(carrier)
@@ -249,9 +257,10 @@ test "\"Which half?\" says where each half really is" (seed: Int, stretches: Lis
 
 test "ASK and LOOK tell of the named person's own halves, wherever those are" (
   seed: Int,
+  day: Day,
   stretches: List<Stretch>,
 ) {
-  var session = partway(seed, stretches)
+  var session = partway(seed, day, stretches)
   house = session.game.house
   for head in Head.all {
     (name, body) = (head.name, head.own_body)
@@ -288,8 +297,8 @@ test "the head on a body can be asked what it knows" {
   expect session.hear("ask the head on cook's body").starts_with("Pip's head knows")
 }
 
-test "a head is the same head, however it's named" (seed: Int, stretches: List<Stretch>) {
-  var session = partway(seed, stretches)
+test "a head is the same head, however it's named" (seed: Int, day: Day, stretches: List<Stretch>) {
+  var session = partway(seed, day, stretches)
   for body in Body.all {
     (head, owner) = (session.game.house.head_on(body), body.owner)
     expected = session.hear("ask {head.name}'s head")
@@ -316,10 +325,11 @@ test "ASK and LOOK don't take a pair on trust" {
 
 test "a pair that doesn't exist gets the same answer as in an order" (
   seed: Int,
+  day: Day,
   stretches: List<Stretch>,
   head: Head,
 ) {
-  var session = partway(seed, stretches)
+  var session = partway(seed, day, stretches)
   for body in Body.all {
     if session.game.house.head_on(body) == head { continue }
     for name in [
@@ -362,10 +372,11 @@ test "what HELP says takes no time takes none" {
 
 test "a drawn line gets just the questions that it needs, and then does what it says" (
   seed: Int,
+  day: Day,
   said: List<Sentence>,
 ) {
   // The twin is handed each order with no words in between.
-  var session = Session(seed), twin = Session(seed)
+  var session = Session(seed, day), twin = Session(seed, day)
   for sentence in said {
     if session.is_over() { break }
     house = twin.game.house
@@ -391,13 +402,14 @@ fn Session.insist(edit self, line: Str) {
 
 test "no order is carried out once it's made into a question" (
   seed: Int,
+  day: Day,
   sentence: Sentence,
   query: Query,
   place: u8,
 ) {
-  house = Game(seed).house
+  house = Game(seed, day).house
   for line in [sentence.line(house), "wait", "ready", "quit"] {
-    var session = Session(seed)
+    var session = Session(seed, day)
     session.insist(query.put_into(line, place))
     expect session.game.turn == 0 and not session.is_over()
   }
@@ -405,14 +417,15 @@ test "no order is carried out once it's made into a question" (
 
 test "a roundabout line does what it says, or else nothing" (
   seed: Int,
+  day: Day,
   sentence: Sentence,
   bystander: Mention,
 ) {
-  var twin = Session(seed), expected = Page()
+  var twin = Session(seed, day), expected = Page()
   house = copy twin.game.house
   twin.play(edit expected, sentence.order())
   for line in sentence.roundabout_lines(house, bystander) {
-    var session = Session(seed)
+    var session = Session(seed, day)
     var reply = session.reply(line)
     for (question, answer) in sentence.questions(house) {
       if reply.lines[0] == question { reply = session.reply(answer) }

@@ -1,3 +1,4 @@
+import ./agenda { Day }
 import ./afternoons { Stretch }
 import ./cast { Item }
 
@@ -26,8 +27,12 @@ test "the Inspector's requests aren't listed until he comes" {
   expect after.lines.count(line => line.contains("[ ]")) == 11
 }
 
-test "the board and the list show the game as it is" (seed: Int, stretches: List<Stretch>) {
-  game = afternoons.unfinished(seed, stretches)
+test "the board and the list show the game as it is" (
+  seed: Int,
+  day: Day,
+  stretches: List<Stretch>,
+) {
+  game = afternoons.unfinished(seed, day, stretches)
   house = game.house
   var people = Page(), tasks = Page()
   board(edit people, game)
@@ -63,9 +68,10 @@ test "the board and the list show the game as it is" (seed: Int, stretches: List
 
 test "what's forecast for the next order is just what happens" (
   seed: Int,
+  day: Day,
   stretches: List<Stretch>,
 ) {
-  for game in afternoons.states(seed, stretches) {
+  for game in afternoons.states(seed, day, stretches) {
     if game.is_over() { continue }
     var next = copy game
     happened = next.play(:wait).filter_map(event => match event {
@@ -88,14 +94,20 @@ test "the forecast counts down to each tickle" {
   }
 }
 
-test "what a task's story says about who knows what is true" (seed: Int, stretches: List<Stretch>) {
-  for game in afternoons.states(seed, stretches) {
+test "what a task's story says about who knows what is true" (
+  seed: Int,
+  day: Day,
+  stretches: List<Stretch>,
+) {
+  for game in afternoons.states(seed, day, stretches) {
     house = game.house
     for task in Task.all {
       var page = Page()
       explain(edit page, game, task)
       text = page.lines.join(" ").lower_ascii()
-      expect text.contains("forgotten") == not Head.all.any(head => house.knows(head, task.fact))
+      is_listed = house.agenda.has(task)
+      expect text.contains("forgotten")
+        == (is_listed and not Head.all.any(head => house.knows(head, task.fact)))
       for head in Head.all {
         expect text.contains("{head.name}'s head knows")
           == (task is :safe and not house.done.has(task) and house.knows(head, task.fact))
