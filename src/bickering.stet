@@ -18,10 +18,19 @@ pub fn Bickering.after_event(edit self, edit page: Page, event: Event) {
     :strayed(pair, _) | :pilfered(pair, _, _) | :restored(pair, _, _) => {
       @exchange(edit page, pair, script.protests(pair.head), script.excuses(pair.body))
     }
+    :searched(_, some(pair)) => @exchange(
+      edit page,
+      pair,
+      script.cries_from_the_net(pair.head),
+      script.net_worries(pair.body),
+    )
     :walked(_, _)
       | :handed(_, _, _)
       | :stifled(_)
       | :fidgeted(_)
+      | :searched(_, none)
+      | :released(_)
+      | :colleague_left
       | :waited
       | :inspector_arrived => {}
   }

@@ -40,3 +40,12 @@ test "after a refusal, the head pleads ignorance and the body's owner defends it
     "    COOK: It's built for ovens, not for circuses.",
   ]
 }
+
+test "a netted head complains, and so does the body's owner" {
+  var bickering = Bickering(), page = Page()
+  bickering.after_event(edit page, :searched(:hall, Pair { head: :maud, body: :cook }))
+  expect page.lines == [
+    "    MAUD: Unhand me! I am not a haddock!",
+    "    COOK: Trussed! And he's done the legs all wrong.",
+  ]
+}

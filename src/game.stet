@@ -5,6 +5,7 @@ import ./agenda { Agenda, Day, Task }
 import ./cast { Body, Fact, Head, Item, Pair, Room }
 import ./habits
 import ./household { Household, Missing }
+import ./net
 
 pub const arrival_turn = 20
 pub const last_turn = 30
@@ -60,6 +61,7 @@ pub data Sneeze {
   was_alone: Bool,
   was_seen: Bool,
   landings: List<Pair>,
+  freed: Pair? = none,  // from the net, by getting its own head back
 }
 
 pub type Event =
@@ -72,6 +74,9 @@ pub type Event =
   | pilfered(thief: Pair, Item, from: Pair)
   | restored(butler: Pair, Item, to: Pair)
   | fidgeted(Pair)
+  | searched(Room, caught: Pair?)
+  | released(Pair)
+  | colleague_left
   | waited
   | inspector_arrived
 
@@ -82,12 +87,16 @@ pub type Game {
   pub readonly tickled: Head,
   pub readonly done_in_time: List<Task> = [],
   pub readonly sneezes_seen: Size = 0,
+  pub readonly netted: Body? = none,
+  pub readonly catches: Size = 0,
   rng: random.Rng,
 }
   // No request is met before it's made, so the game can't end before the Inspector comes.
   claim every task: Task {
     if @house.done.has(task) and task.kind is :request { @turn >= 20 }
   }
+  // Nobody in one piece is ever in the net.
+  claim if @netted is some(body) { @house.head_on(body) != body.owner }
 
 // The pepper has just been spilled, and nobody has their own head.
 pub fn Game.new(seed: Int, day: Day = :ordinary) -> Game {
@@ -127,6 +136,16 @@ pub fn Game.orders_until_sneeze(self) -> Int {
 // bodies take turns, on every other order, so that a habit never coincides with a tickle.
 pub fn Game.restless(self) -> Body? {
   if @turn % 2 == 0 { Body.all[@turn / 2 % Body.all.size] } else { none }
+}
+
+// The room that will be searched next, and in how many orders.
+pub fn Game.next_search(self) -> (Room, Int)? {
+  if @day is not :thursday { return none }
+  for turn in @turn + 1..arrival_turn {
+    if net.room_searched_after(turn) is some(room) { return (room, turn - @turn) }
+  }
+
+  none
 }
 
 // Whether the rules let this order be given now.
@@ -266,7 +285,11 @@ pub fn Game.play(edit self, order: Order) -> List<Event> {
   }
 
   if restless is some(body) and order.actor() != body { events.push(@indulge(body, order.actor())) }
+
+  // READY has moved the clock past every search.
+  if @day is :thursday and net.room_searched_after(@turn) is some(room) { events += @search(room) }
   if @is_teatime() and not was_teatime {
+    if @day is :thursday { events += @release() + [:colleague_left] }
     @done_in_time = @house.done
     events.push(:inspector_arrived)
   }
@@ -393,6 +416,12 @@ fn Game.sneeze(edit self, body: Body, was_ordered: Bool, is_inspector_in: Bool) 
   was_seen = is_inspector_in and caught.any(other => @house.room_of(other) is :parlour)
   if was_seen { @sneezes_seen += 1 }
   @house.sneeze(body)
+  var freed: Pair? = none
+  if @netted is some(held) and @house.pair(held).is_matched() {
+    freed = @house.pair(held)
+    @netted = none
+  }
+
   :sneezed(Sneeze {
     sneezer,
     room: @house.room_of(body),
@@ -400,6 +429,7 @@ fn Game.sneeze(edit self, body: Body, was_ordered: Bool, is_inspector_in: Bool) 
     was_alone: @house.is_alone(body),
     was_seen,
     landings: caught.map(other => @house.pair(other)),
+    freed,
   })
 }
 
@@ -436,4 +466,16 @@ fn Game.indulge(edit self, body: Body, busy: Body?) -> Event {
     }
     :fidget => :fidgeted(pair)
   }
+}
+
+fn Game.search(edit self, room: Room) -> List<Event> {
+  release = @release()
+  @netted = net.quarry(@house, room)
+  if @netted is not none { @catches += 1 }
+  release + [:searched(room, @netted.map(body => @house.pair(body)))]
+}
+
+fn Game.release(edit self) -> List<Event> {
+  body = @netted.take() else return []
+  [:released(@house.pair(body))]
 }

@@ -155,7 +155,8 @@ fn Event.pairs_named(self) -> List<Pair> {
     :stifled(pair) | :fidgeted(pair) => [pair]
     :handed(one, _, other) | :pilfered(one, _, other) | :restored(one, _, other) => [one, other]
     :sneezed(sneeze) => [sneeze.sneezer]
-    :waited | :inspector_arrived => []
+    :searched(_, some(pair)) | :released(pair) => [pair]
+    :searched(_, none) | :colleague_left | :waited | :inspector_arrived => []
   }
 }
 
@@ -168,6 +169,7 @@ test "every event is true, and nothing moves without one" (
   var heads = Map.of(Body.all, body => (body, game.house.head_on(body)))
   var rooms = Map.of(Body.all, body => (body, body.haunt))
   var holders = Map.of(Item.all, item => (item, game.house.holder(item)))
+  var netted: Body? = none
   for order in orders {
     if game.is_over() { break }
     events = game.play(order) catch _ { [] }
@@ -183,7 +185,23 @@ test "every event is true, and nothing moves without one" (
       }
 
       match event {
-        :sneezed(sneeze) => for pair in sneeze.landings { heads[pair.body] = pair.head }
+        :sneezed(sneeze) => {
+          for pair in sneeze.landings { heads[pair.body] = pair.head }
+          expect sneeze.freed
+            == sneeze.landings.first_where(pair => pair.is_matched() and netted == pair.body)
+          if sneeze.freed is not none { netted = none }
+        }
+        :searched(room, caught) => {
+          expect netted is none
+          netted = caught?.body
+          expect netted == Body.all.first_where(
+            body => rooms.get(body) == room and heads.get(body) != body.owner
+          )
+        }
+        :released(pair) => {
+          expect netted == pair.body
+          netted = none
+        }
         :walked(pair, room) | :strayed(pair, room) => rooms[pair.body] = room
         :handed(_, item, to) | :pilfered(to, item, _) | :restored(_, item, to) =>
           holders[item] = to.body
@@ -191,11 +209,12 @@ test "every event is true, and nothing moves without one" (
           rooms[pair.body] = task.room
           if task is :safe { holders[:teapot] = pair.body }
         }
-        :stifled(_) | :fidgeted(_) | :waited | :inspector_arrived => {}
+        :stifled(_) | :fidgeted(_) | :colleague_left | :waited | :inspector_arrived => {}
       }
     }
 
     expect heads.all((body, head) => game.house.head_on(body) == head)
+    expect game.netted == netted
     expect rooms.all((body, room) => game.house.room_of(body) == room)
     expect holders.all((item, holder) => game.house.holder(item) == holder)
   }

@@ -31,6 +31,16 @@ pub fn tell(edit page: Page, event: Event) {
       )
     }
     :fidgeted(pair) => page.say("{body_name(pair.body)} {fidget(pair.body)}.")
+    :searched(room, some(pair)) => page.say(
+      "Mr Lunge searches the {room.name}. SWISH! {pair_name(pair)} is in the net, and is given a label."
+    )
+    :searched(room, none) => page.say(
+      "Mr Lunge searches the {room.name}, and finds nobody with the wrong head. He nets a cushion, to keep his hand in."
+    )
+    :released(pair) => page.say("Mr Lunge lets {pair_name(pair)} out of the net, with a caution.")
+    :colleague_left => page.say(
+      "Mr Lunge hears a cab. He furls his net and leaves by the back door, as he is not allowed cake."
+    )
     :waited => page.say("Everyone stands about, breathing carefully.")
     :inspector_arrived => tell_arrival(edit page)
   }
@@ -70,6 +80,12 @@ fn tell_sneeze(edit page: Page, sneeze: Sneeze) {
   for pair in sneeze.landings {
     landing = if pair.is_matched() { "is home again" } else { "lands on {body_name(pair.body)}" }
     page.bullet("{head_name(pair.head)} {landing}.")
+  }
+
+  if sneeze.freed is some(pair) {
+    page.say(
+      "Mr Lunge looks again, finds nothing wrong with {pair_name(pair)}, and has to let go of the net."
+    )
   }
 
   if sneeze.was_seen {

@@ -108,3 +108,19 @@ pub table defenses(body: Body) -> [Str; 2] {
   :cook    => ["It's built for ovens, not for circuses.", "You'll not get that out of it, not with my back."]
   :pip     => ["It's only NINE.", "It might grow into it, if you wait."]
 }
+
+pub table cries_from_the_net(head: Head) -> [Str; 2] {
+  :maud    => ["Unhand me! I am not a haddock!", "I wear a net at night, young man, and only on the hair."]
+  :colonel => ["Name, rank and number! The number's somebody else's.", "Ambushed! Who's for a tunnel?"]
+  :grimble => ["Whom shall I say is trawling?", "I regret that I am detained."]
+  :cook    => ["Strained! At my time of life!", "I've hung onions with more respect."]
+  :pip     => ["I'm a specimen! Do I get a pin?", "You have to throw me back. I'm undersized."]
+}
+
+pub table net_worries(body: Body) -> [Str; 2] {
+  :maud    => ["That body has never been seen in fishnet.", "Do not struggle. You will come out in diamonds."]
+  :colonel => ["Thirty years uncaptured, and I lend it to YOU.", "Tell him nothing! Hold my stomach in!"]
+  :grimble => ["I did suggest standing behind the door.", "One might at least dangle with the feet together."]
+  :cook    => ["Trussed! And he's done the legs all wrong.", "Don't let him weigh it."]
+  :pip     => ["The keeper never got me ONCE.", "Let the frog out first. He's got a family."]
+}

@@ -66,3 +66,53 @@ test "with the safe, the teapot is in it" {
   var session = thursday([:safe], [])
   expect session.hear_all("maud b, fetch the teapot") == "The teapot is still in the safe."
 }
+
+fn waits(count: Size) -> Text { List.filled(count, "wait").join(" / ") }
+
+test "the colleague searches four rooms, and holds each catch until the next" {
+  var session = Session(1, :thursday)
+  expect session.opening().lines.has("The study will be searched in 4 orders.")
+  expect session.hear_all(waits(4)).contains("searches the study, and finds nobody")
+
+  eighth = session.hear_all(waits(4))
+  expect eighth.contains("searches the hall. SWISH! Grimble-on-Colonel is in the net")
+  expect eighth.contains("Cook Grimble (tall) hall") and not eighth.contains("Cook-on-Grimble")
+  expect session.hear_all(waits(2)).contains("Cook-on-Colonel is in the net.")
+
+  twelfth = session.hear_all(waits(2))
+  expect twelfth.contains("lets Cook-on-Colonel out of the net")
+  expect twelfth.contains("searches the kitchen. SWISH! Pip-on-Cook is in the net")
+  expect session.hear_all(waits(4))
+    .contains("searches the cellar. SWISH! Colonel-on-Pip is in the net")
+
+  twentieth = session.hear_all(waits(4))
+  expect twentieth.contains("-on-Pip out of the net")
+    and twentieth.contains("leaves by the back door")
+  expect not twentieth.contains("is in the net")
+}
+
+test "a body is let go the moment that its own head lands on it" {
+  var session = Session(1, :thursday)
+  expect session.hear_all("{waits(3)} / colonel b go study")
+    .contains("Grimble-on-Colonel is in the net.")
+  reply = session.hear_all("pip b sneeze colonel b")
+  expect reply.contains("The Colonel's head is home again.")
+    and reply.contains("has to let go of the net")
+  expect not reply.contains("is in the net")
+  expect session.hear_all("colonel, go to the hall").starts_with("The Colonel marches to the hall.")
+}
+
+test "READY skips a search that's due at once, and empties the net" {
+  var session = Session(1, :thursday)
+  reply = session.hear_all("{waits(11)} / ready")
+  expect reply.contains("lets Cook-on-Colonel out of the net") and reply.contains("FOUR O'CLOCK")
+  expect not reply.contains("search") and not reply.contains("is in the net")
+}
+
+test "the ordinary day has no search" {
+  var session = Session(1)
+  for _ in 0..20 {
+    reply = session.hear_all("wait")
+    expect not reply.contains("search") and not reply.contains("Lunge")
+  }
+}

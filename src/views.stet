@@ -3,7 +3,7 @@ import ./agenda { Task }
 import ./cast { Body, Fact, Head }
 import ./game { Game, arrival_turn, last_turn }
 import ./household { Household }
-import ./page { Page, body_name, capitalized, head_name, listed, short_name }
+import ./page { Page, body_name, capitalized, head_name, listed, pair_name, short_name }
 import ./scenes
 
 // Play begins at three o'clock, and the Inspector comes at four.
@@ -36,6 +36,7 @@ pub fn board(edit page: Page, game: Game) {
   }
 
   page.say("{clock(game)}.")
+  if game.netted is some(body) { page.say("{pair_name(house.pair(body))} is in the net.") }
   for warning in forecast(game) { page.say(warning) }
 }
 
@@ -44,17 +45,24 @@ fn forecast(game: Game) -> List<Text> {
   var warnings = List<Text>()
   wait = game.orders_until_sneeze()
   if game.turn + wait < last_turn {
-    when = if wait == 1 { "after the NEXT order" } else { "in {wait} orders" }
     is_armed = game.house.holder(:handkerchief) == game.house.body_under(game.tickled)
     what = if is_armed { "will need its handkerchief" } else { "will sneeze" }
-    warnings.push("{head_name(game.tickled)} {what} {when}.")
+    warnings.push("{head_name(game.tickled)} {what} {countdown(wait)}.")
   }
 
   if game.turn + 1 < last_turn and game.restless() is some(body) {
     warnings.push("{body_name(body)} is restless.")
   }
 
+  if game.next_search() is some((room, orders)) {
+    warnings.push("The {room.name} will be searched {countdown(orders)}.")
+  }
+
   warnings
+}
+
+fn countdown(orders: Int) -> Text {
+  if orders == 1 { "after the NEXT order" } else { "in {orders} orders" }
 }
 
 pub fn task_list(edit page: Page, game: Game) {

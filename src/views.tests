@@ -51,6 +51,11 @@ test "the board and the list show the game as it is" (
       == cells
   }
 
+  for body in Body.all {
+    said = "{pair_name(house.pair(body))} is in the net."
+    expect people.lines.has(said) == (game.netted == body)
+  }
+
   task_list(edit tasks, game)
   for task in Task.all {
     found = tasks.lines.find_where(line => line.contains(scenes.errand(task)))
@@ -79,6 +84,7 @@ test "what's forecast for the next order is just what happens" (
       :stifled(pair) => "{head_name(pair.head)} will need its handkerchief after the NEXT order."
       :strayed(pair, _) | :pilfered(pair, _, _) | :restored(pair, _, _) | :fidgeted(pair) =>
         "{body_name(pair.body)} is restless."
+      :searched(room, _) => "The {room.name} will be searched after the NEXT order."
       else => none
     })
 
@@ -114,4 +120,16 @@ test "what a task's story says about who knows what is true" (
       }
     }
   }
+}
+
+test "the forecast counts down to each search" {
+  var game = Game(1, :thursday)
+  for room in ["study", "hall", "kitchen", "cellar"] {
+    for when in ["in 4 orders", "in 3 orders", "in 2 orders", "after the NEXT order"] {
+      expect forecast(game).has("The {room} will be searched {when}.")
+      _ = game.play(:wait)
+    }
+  }
+
+  expect not forecast(game).any(warning => warning.contains("search"))
 }
