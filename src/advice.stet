@@ -10,6 +10,7 @@ pub type Aim =
   | task(Task, Pair)
   | reunion(Head)
   | stifling
+  | sitting_out
   | nothing_left
   | quick_marks
   | out_of_time
@@ -134,9 +135,16 @@ fn orders_for(body: Body) -> List<Order> {
   orders
 }
 
-// The plan is to get every task done and then every head home, however long that takes.
 fn next_in_plan(game: Game) -> Advice {
   claim game.allows(result.order)
+
+  next = next_but_for_net(game)
+  if game.is_held_back(next.order) { Advice { aim: :sitting_out, order: :wait } } else { next }
+}
+
+// The plan is to get every task done and then every head home, however long that takes.
+fn next_but_for_net(game: Game) -> Advice {
+  claim game.is_held_back(result.order) or game.allows(result.order)
 
   house = game.house
   tickled = house.body_under(game.tickled)

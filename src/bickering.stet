@@ -37,7 +37,8 @@ pub fn Bickering.after_event(edit self, edit page: Page, event: Event) {
 }
 
 pub fn Bickering.after_refusal(edit self, edit page: Page, refusal: Refusal) {
-  :unfit(pair, _, missing) = refusal else return
+  reason = if refusal is :netted(_, some(also)) { also } else { refusal }
+  :unfit(pair, _, missing) = reason else return
   if missing.knowledge { @speak(edit page, pair.head, script.ignorance(pair.head)) }
   if missing.ability {
     @speak(edit page, pair.body.owner, script.defenses(pair.body))

@@ -51,6 +51,7 @@ pub type Refusal =
   | not_holding(Pair, Item)
   | locked_away(Item)
   | same_person(Pair)
+  | netted(Pair, also: Refusal?)  // `also` is what else stands in the way of a task.
   | inspector_not_here
   | inspector_here
 
@@ -135,7 +136,13 @@ pub fn Game.orders_until_sneeze(self) -> Int {
 // The body that will indulge its habit after the next order, unless that order keeps it busy. The
 // bodies take turns, on every other order, so that a habit never coincides with a tickle.
 pub fn Game.restless(self) -> Body? {
-  if @turn % 2 == 0 { Body.all[@turn / 2 % Body.all.size] } else { none }
+  body = Body.all[@turn / 2 % Body.all.size]
+  if @turn % 2 == 0 and @netted != body { body } else { none }
+}
+
+// A netted body can only sneeze, at nobody.
+pub fn Game.is_held_back(self, order: Order) -> Bool {
+  @netted is not none and order.actor() == @netted and order is not :sneeze(_)
 }
 
 // The room that will be searched next, and in how many orders.
@@ -150,6 +157,19 @@ pub fn Game.next_search(self) -> (Room, Int)? {
 
 // Whether the rules let this order be given now.
 pub spec fn Game.allows(self, order: Order) -> Bool {
+  not @is_barred_by_net(order) and @allows_but_for_net(order)
+}
+
+// The claims' own account of the net. It mustn't call `is_held_back`, which it checks.
+spec fn Game.is_barred_by_net(self, order: Order) -> Bool {
+  match order {
+    :perform(body, _) | :go(body, _) | :sneeze_at(body, _) => @netted == body
+    :give(body, _, _) | :fetch(body, _) | :fetch_from(body, _, _) => @netted == body
+    :sneeze(_) | :wait | :let_in | :show_out => false
+  }
+}
+
+spec fn Game.allows_but_for_net(self, order: Order) -> Bool {
   match order {
     :perform(body, task) => @house.is_fit(body, task)
       and @house.agenda.has(task)
@@ -166,8 +186,18 @@ pub spec fn Game.allows(self, order: Order) -> Bool {
   }
 }
 
-// Whether a refusal is about this order, and all that it says is so.
+// Whether a refusal is about this order, and all that it says is so. It has to name the net if
+// that's in the way, along with anything else that's in the way of a task.
 spec fn Game.bears_out(self, order: Order, refusal: Refusal) -> Bool {
+  if not @is_barred_by_net(order) { return @bears_out_but_for_net(order, refusal) }
+  :netted(pair, also) = refusal else return false
+  @netted == pair.body and pair == @house.pair(pair.body) and match also {
+    some(reason) => @bears_out_but_for_net(order, reason)
+    none => order is not :perform(_, _) or @allows_but_for_net(order)
+  }
+}
+
+spec fn Game.bears_out_but_for_net(self, order: Order, refusal: Refusal) -> Bool {
   match (order, refusal) {
     (:perform(body, task), :unfit(pair, named, lacks)) => pair == @house.pair(body)
       and named == task
@@ -269,10 +299,17 @@ pub fn Game.play(edit self, order: Order) -> List<Event> {
   // The Inspector holds nothing against the household from before he came.
   claim if old @turn < 20 { @sneezes_seen == old @sneezes_seen }
 
+  // A netted body stays where it is and does no task, even in the turn that it's let go.
+  claim if old @netted is some(held) {
+    @house.room_of(held) == (old @house).room_of(held)
+      and (order.actor() != held or @house.done == (old @house).done)
+  }
+
+  // An order that frees a body doesn't give it back its turn at a habit.
+  restless = @restless()
   var events = @obey(order)
   was_teatime = @is_teatime()
   is_sneeze_due = @orders_until_sneeze() == 1
-  restless = @restless()
   @turn = match order {
     :let_in => arrival_turn
     :show_out => last_turn
@@ -334,6 +371,11 @@ fn Game.obey(edit self, order: Order) -> List<Event> {
     if order.actor() != body { @house.room_of(body) == (old @house).room_of(body) }
   }
 
+  if @netted is some(body) and @is_held_back(order) {
+    also = if order is :perform(_, task) { @obstacle(body, task) } else { none }
+    fail Refusal.netted(@house.pair(body), also)
+  }
+
   match order {
     :perform(body, task) => [@perform(body, task)]
     :go(body, room) => {
@@ -365,11 +407,22 @@ fn Game.obey(edit self, order: Order) -> List<Event> {
 
 fn Game.perform(edit self, body: Body, task: Task) -> Event {
   pair = @house.pair(body)
-  if not @house.agenda.has(task) { fail Refusal.not_today(task) }
-  if @house.done.has(task) { fail Refusal.already_done(task) }
-  if task.kind is :request and not @is_teatime() { fail Refusal.inspector_not_here }
+  if @untimely(task) is some(refusal) { fail refusal }
   if @house.attempt(body, task) is some(missing) { fail Refusal.unfit(pair, task, missing) }
   :performed(pair, task)
+}
+
+// Why nobody at all can do a task just now.
+fn Game.untimely(self, task: Task) -> Refusal? {
+  if not @house.agenda.has(task) { return :not_today(task) }
+  if @house.done.has(task) { return :already_done(task) }
+  if task.kind is :request and not @is_teatime() { :inspector_not_here } else { none }
+}
+
+// Why this body couldn't do a task, even out of the net.
+fn Game.obstacle(self, body: Body, task: Task) -> Refusal? {
+  if @untimely(task) is some(refusal) { return refusal }
+  :unfit(@house.pair(body), task, try @house.missing(body, task))
 }
 
 fn Game.fetch(edit self, body: Body, item: Item, from: Body) -> List<Event> {

@@ -284,3 +284,39 @@ test "a seed has the same opening shuffle and tickles on either day" (seed: Int)
     _ = thursday.play(:wait)
   }
 }
+
+// Aunt Maud and Pip have each other's heads, and Pip's body is netted in the cellar.
+fn pip_in_net(turn: Turn) -> Game {
+  var house = Household()
+  house.sneeze(:pip)
+  Game { ..calm_game(turn), day: :thursday, house, netted: :pip }
+}
+
+test "a netted pair can't do a task that it's fit for" {
+  var game = pip_in_net(turn: 16)
+  expect game.play(:perform(:pip, :chimney)) fails :netted(_, none)
+}
+
+test "an order that frees a body doesn't give it back its turn at a habit" {
+  var game = pip_in_net(turn: 18)
+  expect game.play(:sneeze_at(:maud, :pip)) is [:walked(_, _), :sneezed(_)] and game.netted is none
+}
+
+test "a body that gets its own head stays free, though a tickle takes it off again" {
+  var game = Game { ..pip_in_net(turn: 17), tickled: :pip }
+  expect game.play(:sneeze(:pip)) is [:sneezed(_), :sneezed(_)]
+  expect game.house.head_on(:pip) == :maud and game.netted is none
+}
+
+test "a tickle frees a body too" {
+  var game = Game { ..pip_in_net(turn: 17), tickled: :maud }
+  expect game.play(:wait) is [:waited, :sneezed(sneeze)] and sneeze.freed is not none
+}
+
+test "READY doesn't let a netted body wander before the colleague lets go" {
+  var house = Household()
+  house.sneeze(:colonel)
+  var game = Game { ..calm_game(turn: 12), day: :thursday, house, netted: :colonel }
+  expect game.play(:let_in)
+    == [:released(house.pair(:colonel)), :colleague_left, :inspector_arrived]
+}

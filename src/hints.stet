@@ -15,6 +15,7 @@ pub fn give(edit page: Page, game: Game) {
       "To {scenes.errand(task)} takes {head_name(pair.head)} on {body_name(pair.body)}. Try:"
     :reunion(head) => "{head_name(head)} ought to be on its own shoulders. Try:"
     :stifling => "{head_name(game.tickled)} is about to sneeze during tea. Try:"
+    :sitting_out => "The net is in the way, and he can't hold it for ever. Try:"
     :quick_marks => "Time is short, and no one order would earn more than this. Try:"
     :out_of_time => "The rest isn't worth the time that's left. Try:"
     :last_order => "There is time for one more order, and none would earn more than this. Try:"

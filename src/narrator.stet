@@ -119,6 +119,10 @@ pub fn refuse(edit page: Page, refusal: Refusal) {
       page.say("{pair_name(pair)} tries every pocket, and finds no {item.name}.")
     :locked_away(item) => page.say("The {item.name} is still in the safe.")
     :same_person(pair) => page.say("That takes two, and both of those are {pair_name(pair)}.")
+    :netted(pair, also) => {
+      page.say("{pair_name(pair)} is in the net, and can do nothing but SNEEZE, at nobody.")
+      if also is some(reason) { refuse(edit page, reason) }
+    }
     :inspector_not_here =>
       page.say("That must wait for the Inspector. To let him in now, type READY.")
     :inspector_here => page.say("He is in already. To show him out, type GOODBYE.")

@@ -70,6 +70,7 @@ test refusal_text {
   :not_holding(pip_on_maud, :keys)     => "Pip-on-Maud tries every pocket, and finds no keys."
   :locked_away(:teapot)                => "The teapot is still in the safe."
   :same_person(pip_on_maud)            => "That takes two, and both of those are Pip-on-Maud."
+  :netted(pip_on_maud, none)           => "Pip-on-Maud is in the net, and can do nothing but SNEEZE, at nobody."
   :inspector_not_here                  => "That must wait for the Inspector. To let him in now, type READY."
   :inspector_here                      => "He is in already. To show him out, type GOODBYE."
 }

@@ -38,6 +38,15 @@ pub fn Sentence.order(self) -> Order {
 // A gift with no giver comes from whoever has the thing, so that isn't asked about.
 fn Sentence.is_unaddressed(self) -> Bool { @manner is :to_nobody and @deed is not :give(_, _) }
 
+// A chore that's off the list and ordered of nobody, which is refused without asking who.
+pub fn Sentence.needless_chore(self, house: Household) -> Task? {
+  if @is_unaddressed() and @deed is :perform(task) and not house.agenda.has(task) {
+    task
+  } else {
+    none
+  }
+}
+
 pub fn Sentence.line(self, house: Household) -> Text {
   actor = @actor.words(house)
   (long, short) = @deed.words(house)
@@ -69,7 +78,7 @@ pub fn Sentence.roundabout_lines(self, house: Household, bystander: Mention) -> 
 // The questions that the narrator has to ask about the line, in order, each with its answer.
 pub fn Sentence.questions(self, house: Household) -> List<(Text, Text)> {
   var all = List<(Text, Text)>()
-  if @is_unaddressed() and @deed is :perform(task) and not house.agenda.has(task) { return all }
+  if @needless_chore(house) is not none { return all }
   if @is_unaddressed() { all.push(("Who is to do that?", @actor.words(house))) }
   if @actor.question(house) is some(asked) { all.push(asked) }
   if @deed is :sneeze_at(target) | :give(_, target) | :fetch_from(_, target)

@@ -386,7 +386,12 @@ test "a drawn line gets just the questions that it needs, and then does what it 
       reply = session.reply(answer)
     }
 
-    twin.play(edit expected, sentence.order())
+    if sentence.needless_chore(house) is some(task) {
+      narrator.refuse(edit expected, :not_today(task))
+    } else {
+      twin.play(edit expected, sentence.order())
+    }
+
     expect reply.lines == expected.lines
     expect session.game.house == twin.game.house and session.game.turn == twin.game.turn
   }

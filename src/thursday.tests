@@ -2,6 +2,7 @@
 import ./agenda { Task }
 import ./cast { Body, Head, Pair }
 import ./game { Game }
+import ./scenes
 import ./session { Session }
 
 // A slash parts the lines that are typed. This returns the reply to the last of them.
@@ -92,9 +93,7 @@ test "the colleague searches four rooms, and holds each catch until the next" {
 }
 
 test "a body is let go the moment that its own head lands on it" {
-  var session = Session(1, :thursday)
-  expect session.hear_all("{waits(3)} / colonel b go study")
-    .contains("Grimble-on-Colonel is in the net.")
+  var session = netted_in_study()
   reply = session.hear_all("pip b sneeze colonel b")
   expect reply.contains("The Colonel's head is home again.")
     and reply.contains("has to let go of the net")
@@ -115,4 +114,54 @@ test "the ordinary day has no search" {
     reply = session.hear_all("wait")
     expect not reply.contains("search") and not reply.contains("Lunge")
   }
+}
+
+// Grimble-on-Colonel has walked into the first search.
+fn netted_in_study() -> Session {
+  var session = Session(1, :thursday)
+  expect session.hear_all("{waits(3)} / colonel b go study")
+    .contains("Grimble-on-Colonel is in the net.")
+  session
+}
+
+test "a netted body can only sneeze, but its pockets can be reached" {
+  var session = netted_in_study()
+  for line in [
+    "colonel b go hall",
+    "colonel b fetch keys",
+    "colonel b sneeze cook b",
+    "give the matches to maud",
+  ] {
+    expect session.hear_all(line)
+      == "Grimble-on-Colonel is in the net, and can do nothing but SNEEZE, at nobody."
+  }
+
+  expect session.hear_all("look").contains("3:12")
+  fetched = session.hear_all("cook b fetch matches")
+  expect fetched.contains("Grimble-on-Colonel hands the matches to Pip-on-Cook.")
+  expect fetched.contains("makes a delivery to the Colonel's body")
+
+  sneezed = session.hear_all("colonel b sneeze")
+  expect sneezed.contains("Pip Colonel (strong) study")
+  expect sneezed.contains("3:18") and sneezed.contains("Pip-on-Colonel is in the net.")
+}
+
+test "a task that's refused for the net says what else is in the way" {
+  task = each(Task.all)
+  line = "colonel b, {scenes.errand(task)}"
+  var netted = netted_in_study(), free = Session(1, :thursday)
+  _ = free.hear_all(waits(3))
+  refusal = netted.hear_all(line)
+  unhindered = free.hear_all(line)
+  expect refusal
+    == "Grimble-on-Colonel is in the net, and can do nothing but SNEEZE, at nobody. {unhindered}"
+  expect netted.hear_all("look").contains("3:12")
+}
+
+test "a netted body loses its turn at a habit" {
+  var session = Session(1, :thursday)
+  board = session.hear_all(waits(18))
+  expect board.contains("-on-Pip is in the net.")
+  expect not board.contains("restless") and not board.contains("searched")
+  expect session.hear_all("maud, go to the hall").contains("Pip (small) cellar")
 }
