@@ -8,6 +8,7 @@ pub const per_late_chore = 5
 pub const per_request = 5
 pub const per_head = 3
 pub const per_sneeze_seen = 5
+pub const per_catch = 3
 pub const to_pass = 60
 
 pub type Verdict = condemned | failed | passed | commended | perfect
@@ -25,7 +26,7 @@ pub fn for_task(game: Game, task: Task) -> Int {
 }
 
 // The lines of the Inspector's report.
-pub data Sheet { chores: Int, hospitality: Int, heads: Int, sneezes: Int }
+pub data Sheet { chores: Int, hospitality: Int, heads: Int, sneezes: Int, catches: Int }
 
 pub fn sheet(game: Game) -> Sheet {
   claim result.chores
@@ -34,12 +35,14 @@ pub fn sheet(game: Game) -> Sheet {
     == Task.all.sum(task => if task.kind is :request { for_task(game, task) } else { 0 })
   claim result.heads == 3 * Body.all.count(body => game.house.head_on(body) == body.owner)
   claim result.sneezes == -5 * game.sneezes_seen
+  claim result.catches == -3 * game.catches
 
   Sheet {
     chores: subtotal(game, :chore),
     hospitality: subtotal(game, :request),
     heads: per_head * game.house.matched_count(),
     sneezes: -per_sneeze_seen * game.sneezes_seen,
+    catches: -per_catch * game.catches,
   }
 }
 
@@ -50,7 +53,7 @@ fn subtotal(game: Game, kind: Kind) -> Int {
 // This can be less than nothing. The Ministry has a form for it.
 pub fn total(game: Game) -> Int {
   spec shown = sheet(game)
-  claim result == shown.chores + shown.hospitality + shown.heads + shown.sneezes
+  claim result == shown.chores + shown.hospitality + shown.heads + shown.sneezes + shown.catches
   claim result <= 100
   claim if result == 100 {
     (every task: Task {
@@ -59,7 +62,7 @@ pub fn total(game: Game) -> Int {
   }
 
   lines = sheet(game)
-  lines.chores + lines.hospitality + lines.heads + lines.sneezes
+  lines.chores + lines.hospitality + lines.heads + lines.sneezes + lines.catches
 }
 
 pub fn verdict(marks: Int) -> Verdict {

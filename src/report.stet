@@ -22,18 +22,21 @@ pub fn write(edit page: Page, game: Game) {
   page.gap()
   sheet = marks.sheet(game)
   total = marks.total(game)
-  for (label, amount) in [
+  var rows: List<(Str, Int)> = [
     ("Chores", sheet.chores),
     ("Hospitality", sheet.hospitality),
     ("Heads, correctly worn", sheet.heads),
     ("Sneezes, witnessed", sheet.sneezes),
-    ("TOTAL, out of 100", total),
-  ] {
+  ]
+  if game.day is :thursday { rows.push(("Bodies, netted", sheet.catches)) }
+  rows.push(("TOTAL, out of 100", total))
+  for (label, amount) in rows {
     page.row("{label.pad_end(28, '.')}{"{amount}".pad_start(4)}")
   }
 
   page.gap()
-  page.say(ending(marks.verdict(total)))
+  verdict = marks.verdict(total)
+  page.say(if game.day is :thursday { thursday_ending(verdict) } else { ending(verdict) })
 }
 
 table complaint(task: Task) -> Str {
@@ -73,5 +76,19 @@ fn ending(verdict: Verdict) -> Text {
       "COMMENDED. There will be a small brass plaque. Aunt Maud's body has already " + "stolen it."
     :perfect => "A MODEL HOUSEHOLD. On the doorstep he turns to say so, stoops to pat the ferret, "
       + "and sneezes. The ferret has since done very well at the Ministry."
+  }
+}
+
+fn thursday_ending(verdict: Verdict) -> Text {
+  match verdict {
+    :condemned => "CONDEMNED. Two visits are enough. The household is to be collected on Monday, "
+      + "sorted by size, and offered to a museum."
+    :failed => "FAILED. There will be no third visit. Mr Lunge is to have the spare room."
+    :passed =>
+      "PASSED. \"It is no better than last time,\" he says, \"but I find I am getting used to it.\""
+    :commended => "COMMENDED. He tears up his first report, and Mr Lunge is made to apologise. He "
+      + "would do it with more grace if he could find his net. Aunt Maud's body is sitting very still."
+    :perfect => "A MODEL HOUSEHOLD. He can't think why he came twice. In the cab he says so to Mr "
+      + "Lunge, who is shaking out his net. They both sneeze, and Mr Lunge is promoted from the neck down."
   }
 }

@@ -37,16 +37,18 @@ test "the printed marks are those that HELP promises, and add up" (
   hospitality = 5 * done.count(task => task.kind is :request)
   heads = 3 * Body.all.count(body => game.house.head_on(body).name == body.name)
   sneezes = -5 * game.sneezes_seen
-  total = chores + hospitality + heads + sneezes
+  total = chores + hospitality + heads + sneezes - 3 * game.catches
 
   page = written(game)
-  expect figures(page) == [
+  var expected: List<(Text, Int)> = [
     ("Chores", chores),
     ("Hospitality", hospitality),
     ("Heads, correctly worn", heads),
     ("Sneezes, witnessed", sneezes),
     ("TOTAL, out of 100", total),
   ]
+  if day is :thursday { expected.insert(4, ("Bodies, netted", -3 * game.catches)) }
+  expect figures(page) == expected
   expect page.lines.any(line => line.starts_with(heading(total)))
 }
 
@@ -76,4 +78,10 @@ test "the complaints are of just what's wrong" (seed: Int, day: Day, stretches: 
     head = game.house.head_on(body)
     expect text.contains("Met {head.title}, who {oddity(body)}.") == (head != body.owner)
   }
+}
+
+test "Thursday has its own ending for each verdict" {
+  total = each(0, 30, 60, 90, 100)
+  text = thursday_ending(marks.verdict(total))
+  expect text.starts_with(heading(total)) and text != ending(marks.verdict(total))
 }

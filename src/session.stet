@@ -15,6 +15,8 @@ import ./vocabulary { Verb }
 const prologue: Str = embed "prologue.txt"
 const thursday_prologue: Str = embed "thursday_prologue.txt"
 const help: Str = embed "help.txt"
+const thursday_help: Str = embed "thursday_help.txt"
+const invitation = "For the Inspector's return visit, start the game with --thursday."
 
 pub type Session {
   game: Game,
@@ -145,7 +147,15 @@ fn Session.answer_verb(edit self, edit page: Page, verb: Verb) {
     :list => views.task_list(edit page, @game)
     :ask => for head in Head.all { views.knowledge(edit page, @game.house, head) }
     :hint => hints.give(edit page, @game)
-    :help => page.paste(help)
+    :help => {
+      page.paste(help)
+      if @game.day is :thursday {
+        page.gap()
+        page.paste(thursday_help)
+      } else {
+        page.say(invitation)
+      }
+    }
     :go => page.say("Say who and where, as in: PIP'S BODY, GO TO THE CELLAR.")
     :sneeze => page.say("Say who, and at whom, as in: COOK'S HEAD, SNEEZE AT PIP'S BODY.")
     :give => page.say("Say what, and to whom, as in: GIVE THE KEYS TO COOK'S BODY.")
@@ -229,5 +239,10 @@ fn Session.play(edit self, edit page: Page, order: Order) {
     if event is not :walked(_, _) { page.gap() }
   }
 
-  if @game.is_over() { report.write(edit page, @game) } else { views.board(edit page, @game) }
+  if @game.is_over() {
+    report.write(edit page, @game)
+    if @game.day is :ordinary { page.say(invitation) }
+  } else {
+    views.board(edit page, @game)
+  }
 }

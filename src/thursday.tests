@@ -165,3 +165,46 @@ test "a netted body loses its turn at a habit" {
   expect not board.contains("restless") and not board.contains("searched")
   expect session.hear_all("maud, go to the hall").contains("Pip (small) cellar")
 }
+
+test "each catch costs three marks, however soon it's let go" {
+  (lines, heads, net, total) = each(
+    ("{waits(20)} / goodbye", 6, -9, -3),
+    (
+      "{waits(3)} / colonel b go study / pip b sneeze colonel b / colonel go hall / ready / goodbye",
+      6,
+      -3,
+      3,
+    ),
+    ("{waits(3)} / ready / goodbye", 3, 0, 3),
+  )
+  var session = Session(1, :thursday)
+  report = session.hear_all(lines).replace(".", "")
+  expect report.contains(
+    "Heads, correctly worn {heads} Sneezes, witnessed 0 Bodies, netted {net} TOTAL, out of 100 {total} "
+  )
+  expect report.contains("CONDEMNED Two visits") and not report.contains("--thursday")
+}
+
+test "the report complains of just the day's chores, the requests and the wrong heads" {
+  var session = Session(1, :thursday)
+  expect not session.hear_all("{waits(3)} / ready").contains("search")
+  report = session.hear_all("goodbye")
+  expect report.count("ITEM: ") == 6 + 5 + 4 and report.count("ITEM: Met ") == 4
+}
+
+test "Thursday's HELP adds its rules to the others" {
+  var session = Session(1, :thursday)
+  help = session.reply("help").lines
+  expect help.has("These take no time.") and help.all(line => line.size <= 78)
+  expect help.join(" ").contains("Each catch costs 3 marks")
+}
+
+test "the ordinary day mentions Thursday in HELP and after the report, and never the net" {
+  var session = Session(1)
+  for line in ["help", "ready", "goodbye"] {
+    lines = session.reply(line).lines
+    expect lines.find_where(each => each.contains("--thursday"))
+      == if line == "ready" { none } else { some(lines.size - 1) }
+    expect not lines.any(each => each.contains(" net"))
+  }
+}
