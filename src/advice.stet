@@ -1,15 +1,17 @@
 // A sensible next order, for a player who is stuck. Its plan is made a step at a time, so a player
-// who plans for the tickle and the habits can do better.
+// who plans further ahead can do better.
 import ./agenda { Task, prerequisite }
 import ./cast { Body, Head, Item, Pair, Room }
 import ./game { Game, Order, last_turn }
 import ./household { Household }
 import ./marks
+import ./net
 
 pub type Aim =
   | task(Task, Pair)
   | reunion(Head)
   | stifling
+  | dodging(Pair)
   | sitting_out
   | nothing_left
   | quick_marks
@@ -135,16 +137,13 @@ fn orders_for(body: Body) -> List<Order> {
   orders
 }
 
+// The plan is to get every task done and then every head home, however long that takes.
 fn next_in_plan(game: Game) -> Advice {
+  proved require game.turn < last_turn
+
   claim game.allows(result.order)
 
-  next = next_but_for_net(game)
-  if game.is_held_back(next.order) { Advice { aim: :sitting_out, order: :wait } } else { next }
-}
-
-// The plan is to get every task done and then every head home, however long that takes.
-fn next_but_for_net(game: Game) -> Advice {
-  claim game.is_held_back(result.order) or game.allows(result.order)
+  if game.day is :thursday { return most_promising(game) }
 
   house = game.house
   tickled = house.body_under(game.tickled)
@@ -211,13 +210,114 @@ fn step_to_join(house: Household, head: Head, body: Body) -> Order {
 
   carrier = house.body_under(head)
   for (sneezer, target) in [(carrier, body), (body, carrier)] {
-    var trial = copy house
-    trial.walk(sneezer, house.room_of(target))
-    trial.sneeze(sneezer)
-    if trial.head_on(body) == head { return :sneeze_at(sneezer, target) }
+    if after_sneeze_at(house, sneezer, target).head_on(body) == head {
+      return :sneeze_at(sneezer, target)
+    }
   }
 
   prove not house.is_alone(body)
   empty = Room.all.first_where(room => Body.all.all(each => house.room_of(each) != room))
   :go(body, empty else panic("five bodies with a crowd among them leave one of five rooms empty"))
+}
+
+fn after_sneeze_at(house: Household, sneezer: Body, target: Body) -> Household {
+  var trial = copy house
+  trial.walk(sneezer, house.room_of(target))
+  trial.sneeze(sneezer)
+  trial
+}
+
+// Thursday leaves no time to take the tasks as they come. So each useful order is tried out, along
+// with the tickle, habit or search that the board forecasts after it.
+fn most_promising(game: Game) -> Advice {
+  proved require game.turn < last_turn
+
+  claim game.allows(result.order)
+
+  var best = Advice { aim: :sitting_out, order: :wait }, most: Int? = none
+  for step in useful_steps(game) {
+    invariant game.allows(best.order)
+
+    worth = prospects(game.preview(step.order) else continue)
+    if most is some(top) and top >= worth { continue }
+    (best, most) = (step, worth)
+  }
+
+  best
+}
+
+// Orders that would get on with something, unless they're refused.
+fn useful_steps(game: Game) -> List<Advice> {
+  house = game.house
+  var steps = List<Advice>()
+  for task in Task.all {
+    pair = pair_for(game, task) else continue
+    if game.netted == pair.body { continue }
+    var orders = ways_to_join(house, pair) + [:perform(pair.body, task)]
+    if task.tool is some(tool) { orders.push(:fetch(pair.body, tool)) }
+    for order in orders { steps.push(Advice { aim: :task(task, pair), order }) }
+  }
+
+  // Heads go home last, unless that would open the net.
+  is_idle = steps.is_empty()
+  for body in Body.all {
+    if not is_idle and game.netted != body { continue }
+    for order in ways_to_join(house, Pair { head: body.owner, body }) {
+      steps.push(Advice { aim: :reunion(body.owner), order })
+    }
+  }
+
+  if game.is_teatime() and game.orders_until_sneeze() == 1 {
+    steps.push(Advice {
+      aim: :stifling,
+      order: :fetch(house.body_under(game.tickled), :handkerchief),
+    })
+  }
+
+  // The parlour is never searched.
+  if game.next_search() is some((room, 1)) and net.quarry(house, room) is some(body) {
+    steps.push(Advice { aim: :dodging(house.pair(body)), order: :go(body, :parlour) })
+  }
+
+  if steps.is_empty() {
+    steps.push(Advice {
+      aim: :nothing_left,
+      order: if game.is_teatime() { :show_out } else { :let_in },
+    })
+  }
+
+  steps
+}
+
+// It matters who goes to whom, since that decides where they both end up.
+fn ways_to_join(house: Household, pair: Pair) -> List<Order> {
+  carrier = house.body_under(pair.head)
+  if carrier == pair.body { return [] }
+  ways = [(carrier, pair.body), (pair.body, carrier)]
+    .filter(((sneezer, target)) => after_sneeze_at(house, sneezer, target).pair(pair.body) == pair)
+    .map(((sneezer, target)) => Order.sneeze_at(sneezer, target))
+  if ways.is_empty() { [step_to_join(house, pair.head, pair.body)] } else { ways }
+}
+
+// How well things stand, in about tenths of a mark. A head at home counts for little, since it may
+// have to leave again, and the nearest task's delay counts twice. Some lists are passed with little
+// to spare, so run slow/every_list.sh after any change to Thursday's plan.
+fn prospects(game: Game) -> Int {
+  delays = game.house.agenda.tasks()
+    .filter(task => game.house.is_to_do(task) and (task.kind is :chore or game.is_teatime()))
+    .map(task => delay(game, task))
+  sheet = marks.sheet(game)
+  10 * (sheet.chores + sheet.hospitality + sheet.sneezes + sheet.catches)
+    + sheet.heads
+    - 10 * ((delays.min() else 0) + delays.sum())
+}
+
+// Roughly how many orders it will be until the task can be ordered.
+fn delay(game: Game, task: Task) -> Int {
+  pair = pair_for(game, task) else return 3
+  var orders = 0
+  if game.house.pair(pair.body) != pair { orders += 1 }
+  if task.tool is some(tool) and game.house.holder(tool) != pair.body { orders += 1 }
+  if game.netted == pair.body { orders += 2 }
+  orders
 }

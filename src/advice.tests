@@ -133,3 +133,18 @@ test "GOODBYE is advised only if no order before it would earn more" (
     }
   }
 }
+
+test "following the advice from the start passes, whatever the seed" (seed: Int, day: Day) {
+  var game = Game(seed, day)
+  while not game.is_over() { _ = game.play(advise(game).order) }
+  expect marks.total(game) >= 60
+}
+
+test "what the adviser says of the net is so" (seed: Int, stretches: List<Stretch>) {
+  for game in afternoons.states(seed, :thursday, stretches) {
+    if game.is_over() { break }
+    aim = advise(game).aim
+    if aim is :dodging(pair) { expect game.preview(:wait)?.netted == pair.body }
+    if aim is :sitting_out { expect game.netted is not none }
+  }
+}

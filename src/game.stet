@@ -96,8 +96,8 @@ pub type Game {
   claim every task: Task {
     if @house.done.has(task) and task.kind is :request { @turn >= 20 }
   }
-  // Nobody in one piece is ever in the net.
-  claim if @netted is some(body) { @house.head_on(body) != body.owner }
+  // Nobody in one piece is ever in the net, and there's no net on the ordinary day.
+  claim if @netted is some(body) { @house.head_on(body) != body.owner and @day is :thursday }
 
 // The pepper has just been spilled, and nobody has their own head.
 pub fn Game.new(seed: Int, day: Day = :ordinary) -> Game {
@@ -141,7 +141,7 @@ pub fn Game.restless(self) -> Body? {
 }
 
 // A netted body can only sneeze, at nobody.
-pub fn Game.is_held_back(self, order: Order) -> Bool {
+fn Game.is_held_back(self, order: Order) -> Bool {
   @netted is not none and order.actor() == @netted and order is not :sneeze(_)
 }
 
@@ -522,6 +522,8 @@ fn Game.indulge(edit self, body: Body, busy: Body?) -> Event {
 }
 
 fn Game.search(edit self, room: Room) -> List<Event> {
+  proved require @day is :thursday
+
   release = @release()
   @netted = net.quarry(@house, room)
   if @netted is not none { @catches += 1 }

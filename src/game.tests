@@ -1,4 +1,5 @@
 import ./advice
+import ./afternoons { Stretch }
 import ./marks
 
 // Everyone is in one piece, and Cook's nose tickles.
@@ -258,6 +259,91 @@ test "following the advice passes, after every opening shuffle and every run of 
   }
 }
 
+// slow/every_list.sh does this for all 420 lists. These are two of the hardest.
+test "following the advice passes on Thursday, after every opening shuffle and every run of tickles" {
+  set_time_limit(120s)
+  chores: List<Task> = each(
+    [:range, :cake, :still, :shell, :drain, :boiler],
+    [:range, :parrot, :safe, :still, :piano, :drain],
+  )
+  agenda = every_list().first_where(list => chores.all(task => list.has(task)))
+    else panic("any list can come up")
+  expect_advice_to_pass(agenda)
+}
+
+fn every_list() -> List<Agenda> {
+  var lists = Map<List<Task>, Agenda>()
+  for seed in 0..6000 {
+    agenda = Agenda.drawn(seed)
+    lists[agenda.tasks()] = agenda
+  }
+
+  expect lists.size == 420
+  lists.values()
+}
+
+fn every_opening(agenda: Agenda) -> List<Household> {
+  var reached: List<Household> = [Household(agenda)], at = 0
+  while at < reached.size {
+    for sneezer in Body.all {
+      var house = copy reached[at]
+      if house.matched_count() > 0 { house.sneeze(sneezer) }
+      reached.push_unique(house)
+    }
+
+    at += 1
+  }
+
+  reached.filter(house => house.matched_count() == 0)
+}
+
+// Each round gives the next tickle to each nose in turn, and plays up to it. That covers every run
+// of tickles because, before tea, advice doesn't depend on any later one.
+fn expect_advice_to_pass(agenda: Agenda) {
+  generators = Head.all.map(generator_that_tickles)
+  var games = every_opening(agenda).map(house => Game { ..calm_game(), day: :thursday, house })
+  expect games.size == 42
+  while not games.is_empty() {
+    var next = Map<Text, Game>()
+    for start in games {
+      for tickled in Head.all {
+        var game = Game { ..start, tickled }, has_sneezed = false
+        while not has_sneezed and not game.is_teatime() {
+          has_sneezed = game.orders_until_sneeze() == 1
+          _ = game.play(advice.advise(game).order)
+        }
+
+        if has_sneezed {
+          game.tickled = :cook  // The next round replaces this, so it mustn't keep games apart.
+          next[game.fingerprint()] = game
+        } else {
+          // The generator picks the nose for the last tickle, after the 26th order.
+          for rng in generators { expect passes_at_tea(Game { ..game, rng }) }
+        }
+      }
+    }
+
+    games = next.values()
+  }
+}
+
+// This stops at 60, since it's proved that advice during tea ends with no less than it began with.
+fn passes_at_tea(take game: Game) -> Bool {
+  while marks.total(game) < 60 and not game.is_over() { _ = game.play(advice.advise(game).order) }
+  marks.total(game) >= 60
+}
+
+test "before tea, advice doesn't depend on a tickle that the board doesn't show" (
+  seed: Int,
+  stretches: List<Stretch>,
+  other_seed: Int,
+) {
+  for game in afternoons.states(seed, :thursday, stretches) {
+    if game.is_teatime() { break }
+    expect advice.advise(game) == advice.advise(Game { ..game, rng: random.new(other_seed) })
+  }
+}
+
 fn generator_that_tickles(head: Head) -> random.Rng {
   for seed in 0..100 {
     var game = Game { ..calm_game(turn: 1), rng: random.new(seed) }
@@ -270,9 +356,10 @@ fn generator_that_tickles(head: Head) -> random.Rng {
 
 fn Game.fingerprint(self) -> Text {
   people = Body.all.map(body => (@house.head_on(body), @house.room_of(body), @house.pockets(body)))
+  held = Body.all.filter(body => @netted == body)
   listeners = Head.all.filter(head => @house.knows(head, :combination))
   progress = Task.all.map(task => (@house.done.has(task), @done_in_time.has(task)))
-  "{@turn} {@tickled} {@sneezes_seen} {people} {listeners} {progress}"
+  "{@turn} {@tickled} {@sneezes_seen} {@catches} {held} {people} {listeners} {progress}"
 }
 
 test "a seed has the same opening shuffle and tickles on either day" (seed: Int) {

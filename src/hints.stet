@@ -3,7 +3,7 @@ import ./advice
 import ./cast { Body }
 import ./game { Game, Order }
 import ./household { Household }
-import ./page { Page, body_name, head_name }
+import ./page { Page, body_name, head_name, pair_name }
 import ./scenes
 
 pub fn give(edit page: Page, game: Game) {
@@ -15,6 +15,7 @@ pub fn give(edit page: Page, game: Game) {
       "To {scenes.errand(task)} takes {head_name(pair.head)} on {body_name(pair.body)}. Try:"
     :reunion(head) => "{head_name(head)} ought to be on its own shoulders. Try:"
     :stifling => "{head_name(game.tickled)} is about to sneeze during tea. Try:"
+    :dodging(pair) => "{pair_name(pair)} is about to be netted. Try:"
     :sitting_out => "The net is in the way, and he can't hold it for ever. Try:"
     :quick_marks => "Time is short, and no one order would earn more than this. Try:"
     :out_of_time => "The rest isn't worth the time that's left. Try:"

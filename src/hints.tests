@@ -31,3 +31,19 @@ test "the last hint doesn't warn of a sneeze that won't come" {
   give(edit page, game)
   expect not page.lines[0].contains("about to sneeze")
 }
+
+test "on Thursday, a hint may be to dodge the net, or to wait" {
+  (seed, reason, order) = each(
+    (0, " is about to be netted. Try:", ", GO TO THE PARLOUR"),
+    (11, "The net is in the way, and he can't hold it for ever. Try:", "  WAIT"),
+  )
+  var game = Game(seed, :thursday), is_given = false
+  while not game.is_over() {
+    var page = Page()
+    give(edit page, game)
+    if page.lines[0].ends_with(reason) and page.lines[1].ends_with(order) { is_given = true }
+    _ = game.play(advice.advise(game).order)
+  }
+
+  expect is_given
+}

@@ -208,3 +208,20 @@ test "the ordinary day mentions Thursday in HELP and after the report, and never
     expect not lines.any(each => each.contains(" net"))
   }
 }
+
+test "typing what the hints say passes, and ends the game early if all is done" {
+  var endings = List<Text>()
+  for seed in 0..20 {
+    var session = Session(seed, :thursday), reply = "", orders = 0
+    while not session.is_over() {
+      reply = session.hear_all(session.reply("hint").lines.last() else panic("a hint isn't empty"))
+      orders += 1
+      expect orders <= 30
+    }
+
+    expect ["PASSED.", "COMMENDED.", "A MODEL HOUSEHOLD."].any(verdict => reply.contains(verdict))
+    if reply.contains("out of 100........... 100") and orders < 30 { endings.push(reply) }
+  }
+
+  expect endings.any(ending => ending.contains("He can't think why he came twice"))
+}
