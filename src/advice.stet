@@ -306,7 +306,10 @@ fn prospects(game: Game) -> Int {
   delays = game.house.agenda.tasks()
     .filter(task => game.house.is_to_do(task) and (task.kind is :chore or game.is_teatime()))
     .map(task => delay(game, task))
+  prove delays.size <= 17 and every each in delays { 0 <= each <= 4 }
+  prove 0 <= delays.sum() <= 68
   sheet = marks.sheet(game)
+  prove 0 <= sheet.chores <= 170 and 0 <= sheet.hospitality <= 170 and 0 <= sheet.heads <= 15
   10 * (sheet.chores + sheet.hospitality + sheet.sneezes + sheet.catches)
     + sheet.heads
     - 10 * ((delays.min() else 0) + delays.sum())
@@ -314,6 +317,8 @@ fn prospects(game: Game) -> Int {
 
 // Roughly how many orders it will be until the task can be ordered.
 fn delay(game: Game, task: Task) -> Int {
+  claim 0 <= result <= 4
+
   pair = pair_for(game, task) else return 3
   var orders = 0
   if game.house.pair(pair.body) != pair { orders += 1 }

@@ -222,6 +222,22 @@ spec fn Game.bears_out_but_for_net(self, order: Order, refusal: Refusal) -> Bool
   }
 }
 
+// The claims' own account of the searches. It mustn't call the net module, which it checks.
+spec fn Game.search_after(self, order: Order) -> Room? {
+  if @day is :ordinary or order is :let_in { return none }
+  match @turn + 1 {
+    4 => :study
+    8 => :hall
+    12 => :kitchen
+    16 => :cellar
+    else => none
+  }
+}
+
+spec fn is_astray_in(house: Household, body: Body, room: Room) -> Bool {
+  house.room_of(body) == room and house.head_on(body) != body.owner
+}
+
 // Carries out an order and lets the time pass, or fails with a Refusal.
 pub fn Game.play(edit self, order: Order) -> List<Event> {
   require @turn < last_turn
@@ -264,7 +280,7 @@ pub fn Game.play(edit self, order: Order) -> List<Event> {
     if (old @house).done.has(task) { @house.done.has(task) }
   }
 
-  claim @house.agenda == (old @house).agenda
+  claim @day == old @day and @house.agenda == (old @house).agenda
 
   // The one thing that's ever learned is the combination, by the head that silences the parrot.
   claim every head: Head, fact: Fact {
@@ -303,6 +319,33 @@ pub fn Game.play(edit self, order: Order) -> List<Event> {
   claim if old @netted is some(held) {
     @house.room_of(held) == (old @house).room_of(held)
       and (order.actor() != held or @house.done == (old @house).done)
+  }
+
+  // A search nets the first body in its room with the wrong head, and each catch is counted.
+  spec searched = (old self).search_after(order)
+  claim if succeeds and searched is some(room) {
+    every body: Body {
+      (@netted == body)
+        == (is_astray_in(@house, body, room) and every other: Body {
+          if Int(other) < Int(body) { not is_astray_in(@house, other, room) }
+        })
+    }
+  }
+
+  claim @catches
+    == old @catches + if succeeds and searched is not none and @netted is not none { 1 } else { 0 }
+
+  // Nobody is netted at any other time, or kept once the Inspector has come.
+  claim if searched is none and @netted is not none {
+    @netted == old @netted and not (old @turn < 20 <= @turn)
+  }
+
+  // Short of a search or the Inspector, only a sneeze opens the net.
+  claim if searched is none
+      and @turn < 20
+      and (old self).orders_until_sneeze() > 1
+      and order is not (:sneeze(_) | :sneeze_at(_, _)) {
+    @netted == old @netted
   }
 
   // An order that frees a body doesn't give it back its turn at a habit.
@@ -463,6 +506,14 @@ fn Game.sneeze(edit self, body: Body, was_ordered: Bool, is_inspector_in: Bool) 
   claim result is :sneezed(told)
     and told.was_seen == (is_inspector_in and lands_in_parlour(old @house, @house))
     and @sneezes_seen == old @sneezes_seen + if told.was_seen { 1 } else { 0 }
+
+  // The net opens just if its body's own head has landed on it.
+  claim @netted
+    == if old @netted is some(held) and @house.head_on(held) == held.owner {
+      none
+    } else {
+      old @netted
+    }
 
   sneezer = @house.pair(body)
   caught = Body.all.filter(other => @house.is_caught(body, other))

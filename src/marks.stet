@@ -61,6 +61,21 @@ pub fn total(game: Game) -> Int {
     }) and every body: Body { game.house.head_on(body) == body.owner }
   }
 
+  // The day has only six chores, so full marks take every one of them.
+  spec listed = Task.all.count(task => task.kind is :chore and game.house.agenda.has(task))
+  spec done = Task.all.count(task => task.kind is :chore and game.house.done.has(task))
+  prove listed == 6
+  prove done <= listed
+  prove shown.chores <= 10 * done
+  prove shown.hospitality <= 25
+  prove every task: Task {
+    if task.kind is :chore and game.house.is_to_do(task) { done < listed }
+  }
+
+  prove every task: Task {
+    if task.kind is :request and game.house.is_to_do(task) { shown.hospitality < 25 }
+  }
+
   lines = sheet(game)
   lines.chores + lines.hospitality + lines.heads + lines.sneezes + lines.catches
 }
