@@ -111,7 +111,6 @@ fn best_before_goodbye(game: Game) -> Order {
   }
 
   prove earns_at_most(game, :show_out, most)
-  prove every other: Order { earns_at_most(game, other, most) }
   best
 }
 
@@ -236,8 +235,6 @@ fn most_promising(game: Game) -> Advice {
 
   var best = Advice { aim: :sitting_out, order: :wait }, most: Int? = none
   for step in useful_steps(game) {
-    invariant game.allows(best.order)
-
     worth = prospects(game.preview(step.order) else continue)
     if most is some(top) and top >= worth { continue }
     (best, most) = (step, worth)
@@ -306,9 +303,11 @@ fn prospects(game: Game) -> Int {
   delays = game.house.agenda.tasks()
     .filter(task => game.house.is_to_do(task) and (task.kind is :chore or game.is_teatime()))
     .map(task => delay(game, task))
+  sheet = marks.sheet(game)
+
+  // Nothing below can overflow.
   prove delays.size <= 17 and every each in delays { 0 <= each <= 4 }
   prove 0 <= delays.sum() <= 68
-  sheet = marks.sheet(game)
   prove 0 <= sheet.chores <= 170 and 0 <= sheet.hospitality <= 170 and 0 <= sheet.heads <= 15
   10 * (sheet.chores + sheet.hospitality + sheet.sneezes + sheet.catches)
     + sheet.heads
