@@ -82,4 +82,5 @@ Besides those:
 - READY skips every search that's left, even one due at once. A tickle or habit that's due comes
   before the colleague lets go and leaves.
 - Thursday's report always has a line for the net, and the ordinary day's never does.
-- A hint never gives an order that would be refused. On Thursday it may be WAIT.
+- A hint never gives an order that would be refused. On Thursday it may be WAIT, or it may let a
+  body be netted to get a chore done. Before tea, it counts only on what the board shows.

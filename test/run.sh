@@ -11,3 +11,8 @@ grep -q '^CONDEMNED' out
 grep -q 'is not used in this house' out
 grep -q 'Five heads look blank' out
 grep -q 'You slip out' out
+
+# On Thursday that player also has three bodies netted, and the long line is no more trouble.
+{ yes drain | head -n 1000000 | tr '\n' ' '; echo; yes wait | head -n 40; } | "$PROGRAM" --thursday --seed 1 > out
+grep -q 'Bodies, netted\.* *-9$' out
+grep -q '^CONDEMNED. Two visits' out
