@@ -1,7 +1,9 @@
 # Notes
 
 ## Open questions
-None.
+- Who are THEY once a sneeze has parted the head and the body that were given the order? The ticket
+  doesn't say, and none of its cases has it. The name could then mean two people, so by rule 6 an order
+  asks which half. If THEY should always follow the head, or the body, that question would go.
 
 ## Rules that must always hold
 They hold on the ordinary day and on Thursday.
@@ -18,6 +20,8 @@ They hold on the ordinary day and on Thursday.
 10. What LOOK and ASK tell me about who knows what is true when they say it.
 11. The net holds a body, never a head. A netted body never leaves its room or does a task, and
     nobody in one piece is ever in the net.
+12. An order with THEY or THEM does and costs just what it would with that person named in full.
+13. Looking, asking and taking a hint never change who THEY are.
 
 ## Other rules
 The rules of play that HELP gives are in src/help.txt, and Thursday's in src/thursday_help.txt.
@@ -60,6 +64,21 @@ Besides those:
 - A hint offers GOODBYE only if no single order, followed by GOODBYE, would earn more. Before the 30th
   order, it then says that the rest isn't worth the time that's left.
 - QUIT, or the end of the input, ends the game with no report. Nothing is saved.
+
+### THEY and THEM
+- Both are one name, for the head and the body that were last given an order, as they were paired
+  when it was given. It goes wherever a name does, but gets blank looks if ON joins it to another.
+- An order counts, carried out or refused, once it's settled who everyone in it is. A gift that names
+  no giver is an order to whoever had the thing. Nothing else changes who is meant.
+- Until then, a line that needs THEY is told that there's none yet, before any question about its
+  other names. That costs nothing and, like a pair that doesn't exist, drops an open question.
+- While that head is off that body, an order asks "Which half of Cook-on-Grimble do you mean?". HEAD,
+  BODY, COOK'S HEAD and GRIMBLE'S BODY all answer it. THEY H and THEY B say which beforehand, but
+  "they head to the hall" doesn't.
+- THEM answers "Who is to do that?". It answers "Which half of Cook?" only if it names a half of her.
+- ASK THEM tells what that head knows. LOOK AT THEM, or THEM alone, then tells of the body that's
+  under it now.
+- Hints give names in full.
 
 ### The day's list
 - The ordinary day has the first six chores in src/agenda.stet. On Thursday the seed draws six of all
