@@ -22,6 +22,7 @@ pub type Session {
   game: Game,
   bickering: Bickering = Bickering(),
   pending: (Draft, Question)? = none,  // An order that's waiting for the player's answer.
+  they: Pair? = none,  // Who was last given an order. They may have come apart since.
   has_quit: Bool = false,
 }
   // An open question is never stale, so its answer goes to the name that it asked about.
@@ -227,6 +228,8 @@ fn Session.play(edit self, edit page: Page, order: Order) {
   claim identical(@game, old @game) or Game.play returned _
   claim every Game.play(played, _) returned _ { identical(@game, played) }
 
+  // This comes first, since a refused order counts, and one that's carried out may move the head.
+  if order.actor() is some(body) { @they = @game.house.pair(body) }
   events = @game.play(order) catch refusal {
     narrator.refuse(edit page, refusal)
     @bickering.after_refusal(edit page, refusal)

@@ -182,6 +182,33 @@ fn after_typing(seed: Int, lines: Str, day: Day = :ordinary) -> Session {
   session
 }
 
+test "the pair that was last given an order is remembered as it then was" {
+  lines = each(
+    "grimble b, go to the study",
+    "grimble b, go to the hall",
+    "grimble b, clear the drain",
+    "grimble b, sneeze at pip b",
+    "give the keys to pip b",
+    "sneeze at pip / cook / head / body",
+  )
+  session = after_typing(1, each("", "maud b, bake the cake / ") + lines)
+  expect session.they == Pair { head: :cook, body: :grimble }
+}
+
+test "nothing but a settled order to somebody changes who is remembered" {
+  lines = each(
+    "wait / wait / ready / ready / goodbye",
+    "look / list / ask / hint / help / bless / quit",
+    "ask pip / look at pip / pip b / look at the safe / pip b, go",
+    "pip b, xyzzy / pip b, sneeze?",
+    "cook-on-pip, sneeze / pip b, sneeze at cook-on-pip",
+    "pip, sneeze / pip b, sneeze at cook / give the toffee to cook",
+    "bake the cake / give the teapot to pip b / clear the drain",
+  )
+  before = each("", "grimble b, go to the study", "maud b, bake the cake")
+  expect after_typing(1, "{before} / {lines}").they == after_typing(1, before).they
+}
+
 test "hints don't turn a pass into a failure" {
   var session = after_typing(
     6,
