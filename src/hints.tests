@@ -12,7 +12,7 @@ test "an order that's put into words reads back as the same order" (
     :wait => expect command == :bare(:wait)
     :let_in => expect command == :bare(:ready)
     :show_out => expect command == :bare(:goodbye)
-    else => expect command is :order(draft) and names.resolve(house, draft) == order
+    else => expect command is :order(draft) and names.resolve(house, none, draft) == order
   }
 }
 

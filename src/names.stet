@@ -1,138 +1,181 @@
-// Works out who an order is for, or what has to be asked first.
-import ./cast { Body, Head, Pair }
+// Works out who an order is for, or what has to be asked first. Throughout, `they` is the pair that
+// was last given an order, if any has been.
+import ./cast { Body, Pair }
 import ./game { Order }
 import ./household { Household }
 import ./parser { Draft, Name }
+import ./vocabulary { Half }
 
-pub type Question = who | which_half(Head)
+pub type Question = who | which_half(Pair)
 
 // The player named a head and a body that aren't together.
 pub data NoSuchPair { pair: Pair }
 
+// The player said THEY before anyone had been given an order.
+pub data NoTheyYet {}
+
+// The claims' own account of a name's head and body. It mustn't call `halves`, which it checks.
+spec fn stands_for(they: Pair?, name: Name) -> Pair? {
+  if name.person is :member(head) { Pair { head, body: head.own_body } } else { they }
+}
+
 // Whether the pair with this body has a half that answers to the name.
-spec fn answers_to(house: Household, body: Body, name: Name) -> Bool {
-  (name.half != :body and house.head_on(body) == name.member)
-    or (name.half != :head and body.owner == name.member)
+spec fn answers_to(house: Household, they: Pair?, body: Body, name: Name) -> Bool {
+  pair = stands_for(they, name) else return false
+  (name.half != :body and house.head_on(body) == pair.head)
+    or (name.half != :head and body == pair.body)
 }
 
 // Whether a name was given that fits this pair and no other.
-spec fn picks_out(house: Household, given: Name?, body: Body) -> Bool {
+spec fn picks_out(house: Household, they: Pair?, given: Name?, body: Body) -> Bool {
   name = given else return false
-  is_real_pair = if name.on is some(said) { house.head_on(said) == name.member } else { true }
-  is_real_pair and every other: Body { answers_to(house, other, name) == (other == body) }
+  pair = stands_for(they, name) else return false
+  is_real_pair = if name.on is some(said) { house.head_on(said) == pair.head } else { true }
+  is_real_pair and every other: Body { answers_to(house, they, other, name) == (other == body) }
 }
 
 // Whether a name was given that could mean two people.
-spec fn is_unclear(house: Household, given: Name?) -> Bool {
-  given is some(name) and name.half is none and house.head_on(name.member.own_body) != name.member
+spec fn is_unclear(house: Household, they: Pair?, given: Name?) -> Bool {
+  given is some(name)
+    and name.half is none
+    and stands_for(they, name) is some(pair)
+    and house.head_on(pair.body) != pair.head
 }
 
-spec fn names_pair(given: Name?, pair: Pair) -> Bool {
-  given is some(name) and name.member == pair.head and name.on == pair.body
+spec fn names_pair(they: Pair?, given: Name?, pair: Pair) -> Bool {
+  given is some(name) and stands_for(they, name)?.head == pair.head and name.on == pair.body
 }
 
-pub spec fn first_unclear(house: Household, draft: Draft) -> Head? {
-  if is_unclear(house, draft.actor) { return draft.actor?.member }
-  if is_unclear(house, draft.target) { draft.target?.member } else { none }
+pub spec fn first_unclear(house: Household, they: Pair?, draft: Draft) -> Pair? {
+  if is_unclear(house, they, draft.actor) { return stands_for(they, try draft.actor) }
+  if is_unclear(house, they, draft.target) { stands_for(they, try draft.target) } else { none }
 }
 
 // Whether the order has the action, thing, actor and target that the draft names, beyond doubt.
-pub spec fn spells_out(house: Household, draft: Draft, order: Order) -> Bool {
+pub spec fn spells_out(house: Household, they: Pair?, draft: Draft, order: Order) -> Bool {
   match order {
-    :perform(actor, task) => draft.action == :perform(task) and picks_out(house, draft.actor, actor)
-    :go(actor, room) => draft.action == :go(room) and picks_out(house, draft.actor, actor)
-    :fetch(actor, item) =>
-      draft.action == :fetch(item) and picks_out(house, draft.actor, actor) and draft.target is none
+    :perform(actor, task) =>
+      draft.action == :perform(task) and picks_out(house, they, draft.actor, actor)
+    :go(actor, room) => draft.action == :go(room) and picks_out(house, they, draft.actor, actor)
+    :fetch(actor, item) => draft.action == :fetch(item)
+      and picks_out(house, they, draft.actor, actor)
+      and draft.target is none
     :fetch_from(actor, item, target) => draft.action == :fetch(item)
-      and picks_out(house, draft.actor, actor)
-      and picks_out(house, draft.target, target)
-    :sneeze(actor) =>
-      draft.action is :sneeze and picks_out(house, draft.actor, actor) and draft.target is none
+      and picks_out(house, they, draft.actor, actor)
+      and picks_out(house, they, draft.target, target)
+    :sneeze(actor) => draft.action is :sneeze
+      and picks_out(house, they, draft.actor, actor)
+      and draft.target is none
     :sneeze_at(actor, target) => draft.action is :sneeze
-      and picks_out(house, draft.actor, actor)
-      and picks_out(house, draft.target, target)
+      and picks_out(house, they, draft.actor, actor)
+      and picks_out(house, they, draft.target, target)
     :give(actor, item, target) => draft.action == :give(item)
-      and (picks_out(house, draft.actor, actor)
+      and (picks_out(house, they, draft.actor, actor)
         or (draft.actor is none and house.holder(item) == actor))
-      and picks_out(house, draft.target, target)
+      and picks_out(house, they, draft.target, target)
     :wait | :let_in | :show_out => false
   }
 }
 
-fn identify(house: Household, name: Name) -> Body? {
+// The head and the body that go by a name, which needn't be together.
+pub fn halves(they: Pair?, name: Name) -> Pair? {
+  match name.person {
+    :member(head) => Pair { head, body: head.own_body }
+    :they => they
+  }
+}
+
+fn identify(house: Household, they: Pair?, name: Name) -> Body? {
   // A name is only taken to mean someone if nobody else answers to it.
   claim if result is some(meant) {
-    every body: Body { answers_to(house, body, name) == (body == meant) }
+    every body: Body { answers_to(house, they, body, name) == (body == meant) }
   }
 
-  claim (result is none)
-    == (name.half is none and house.head_on(name.member.own_body) != name.member)
+  claim (result is none) == (stands_for(they, name) is none or is_unclear(house, they, name))
 
-  under_head = house.body_under(name.member)
+  pair = try halves(they, name)
+  under_head = house.body_under(pair.head)
   match name.half {
     some(:head) => under_head
-    some(:body) => name.member.own_body
-    none => if under_head == name.member.own_body { under_head } else { none }
+    some(:body) => pair.body
+    none => if under_head == pair.body { under_head } else { none }
   }
 }
 
 // The head and the body that a name puts together, if they're really apart.
-pub fn false_pair(house: Household, name: Name) -> Pair? {
+pub fn false_pair(house: Household, they: Pair?, name: Name) -> Pair? {
   body = try name.on
-  if house.head_on(body) == name.member { none } else { Pair { head: name.member, body } }
+  head = try halves(they, name)?.head
+  if house.head_on(body) == head { none } else { Pair { head, body } }
 }
 
-fn identify_or_ask(house: Household, given: Name?) -> Body {
+fn identify_or_ask(house: Household, they: Pair?, given: Name?) -> Body {
   name = given else fail Question.who
-  if false_pair(house, name) is some(pair) { fail NoSuchPair { pair } }
-  identify(house, name) else fail Question.which_half(name.member)
+  meant = halves(they, name) else fail NoTheyYet {}
+  if false_pair(house, they, name) is some(pair) { fail NoSuchPair { pair } }
+  identify(house, they, name) else fail Question.which_half(meant)
 }
 
 // Fails with a Question if there's any doubt about who is meant. The actor is asked about first.
-pub fn resolve(house: Household, draft: Draft) -> Order {
+pub fn resolve(house: Household, they: Pair?, draft: Draft) -> Order {
   claim every order: Order {
-    spells_out(house, draft, order) == (succeeds and result == order)
+    spells_out(house, they, draft, order) == (succeeds and result == order)
   }
 
-  claim if fails Question(:which_half(member)) { first_unclear(house, draft) == member }
+  claim if fails Question(:which_half(pair)) { first_unclear(house, they, draft) == pair }
   claim if fails Question(:who) {
     draft.actor is none or (draft.action is :give(_) and draft.target is none)
   }
 
   claim if fails NoSuchPair(named) {
     house.head_on(named.pair.body) != named.pair.head
-      and (names_pair(draft.actor, named.pair) or names_pair(draft.target, named.pair))
+      and (names_pair(they, draft.actor, named.pair) or names_pair(they, draft.target, named.pair))
   }
+
+  // No answer about the actor could save this order, so the player isn't asked for one.
+  if they is none and draft.target?.person == :they { fail NoTheyYet {} }
 
   actor = if draft.actor is none
       and draft.action is :give(item)
       and house.holder(item) is some(holder) {
     holder
   } else {
-    identify_or_ask(house, draft.actor)
+    identify_or_ask(house, they, draft.actor)
   }
 
   match draft.action {
     :perform(task) => :perform(actor, task)
     :go(room) => :go(actor, room)
     :fetch(item) if draft.target is none => :fetch(actor, item)
-    :fetch(item) => :fetch_from(actor, item, identify_or_ask(house, draft.target))
-    :give(item) => :give(actor, item, identify_or_ask(house, draft.target))
+    :fetch(item) => :fetch_from(actor, item, identify_or_ask(house, they, draft.target))
+    :give(item) => :give(actor, item, identify_or_ask(house, they, draft.target))
     :sneeze if draft.target is none => :sneeze(actor)
-    :sneeze => :sneeze_at(actor, identify_or_ask(house, draft.target))
+    :sneeze => :sneeze_at(actor, identify_or_ask(house, they, draft.target))
   }
 }
 
+// Whether a name has one of the two halves that the player was asked to choose between.
+pub fn is_answer(they: Pair?, asked: Pair, name: Name) -> Bool {
+  pair = halves(they, name) else return false
+  (name.half != :body and pair.head == asked.head)
+    or (name.half != :head and pair.body == asked.body)
+}
+
+// What a bare HEAD or BODY is short for, as an answer.
+pub fn half_of(asked: Pair, half: Half) -> Name {
+  Name { person: :member(if half is :head { asked.head } else { asked.body.owner }), half }
+}
+
 // Puts the player's answer in place of the name that `resolve` asked about.
-pub fn with_answer(house: Household, draft: Draft, answer: Name) -> Draft {
+pub fn with_answer(house: Household, they: Pair?, draft: Draft, answer: Name) -> Draft {
   claim result
-    == if is_unclear(house, draft.actor) {
+    == if is_unclear(house, they, draft.actor) {
       Draft { ..draft, actor: answer }
     } else {
       Draft { ..draft, target: answer }
     }
 
-  if draft.actor is some(actor) and identify(house, actor) is none {
+  if draft.actor is some(actor) and identify(house, they, actor) is none {
     return Draft { ..draft, actor: answer }
   }
 

@@ -1,12 +1,12 @@
 // Turns a line into a command. It knows nothing of the game, so names are left as they were said.
 import ./agenda { Task }
-import ./cast { Body, Head, Item, Room }
-import ./vocabulary { Half, Verb }
+import ./cast { Body, Item, Room }
+import ./vocabulary { Half, Person, Verb }
 
-// A member of the household, and the half of them that's meant, if the player said. The narrator's
-// "Cook-on-Pip" is Cook's head, with the body that it's said to be `on`. "The head on Pip" goes by
-// Pip's body, but it `means_wearer`.
-pub data Name { member: Head, half: Half? = none, on: Body? = none, means_wearer: Bool = false }
+// A person, and the half of them that's meant, if the player said. The narrator's "Cook-on-Pip" is
+// Cook's head, with the body that it's said to be `on`. "The head on Pip" goes by Pip's body, but
+// it `means_wearer`.
+pub data Name { person: Person, half: Half? = none, on: Body? = none, means_wearer: Bool = false }
 
 // A head that's said to be on a body, or of one, is whichever head that body wears.
 fn Name.with_half(self, half: Half) -> Name {
@@ -78,16 +78,16 @@ fn take_apart(line: Str) -> Parts {
     }
 
     match word {
-      :member(member) if is_after_name and previous == "on" => {
+      :person(:member(member)) if is_after_name and previous == "on" => {
         edit name = parts.names[parts.names.size - 1]
         name = Name { ..name, half: :head, on: member.own_body }
       }
-      :member(member) => {
+      :person(person) => {
         if parts.loose_half is not none and not is_after_half(spellings[..at]) {
           fail Puzzle.muddled
         }
 
-        name = Name { member, half: parts.loose_half.take() }
+        name = Name { person, half: parts.loose_half.take() }
         parts.names.push(
           if name.half == :head and previous == "on" { name.with_half(:body) } else { name }
         )
@@ -115,11 +115,11 @@ fn take_apart(line: Str) -> Parts {
     if word is not (:filler | :half(_)) { role = parts.unmarked_role() }
 
     // A name goes on through "head" in "Cook's head on Pip's body".
-    is_after_name = word is :member(_)
+    is_after_name = word is :person(_)
       or (is_after_name and (spelling == "," or (word is :half(:head) and following == "on")))
   }
 
-  if has_name_of_three(spellings) { fail Puzzle.muddled }
+  if has_misjoined_name(spellings) { fail Puzzle.muddled }
 
   // "Ask Cook to bake" is an order, and "ask Cook about the cake" is a question.
   parts.is_question = line.contains("?")
@@ -130,18 +130,21 @@ fn take_apart(line: Str) -> Parts {
   parts
 }
 
-// Whether ON joins three people together, as in "Cook's head on Pip's body on Grimble".
-fn has_name_of_three(spellings: [Text]) -> Bool {
-  var people = 0, is_joined = false
+// Whether ON joins three people together, as in "Cook's head on Pip's body on Grimble", or joins
+// THEY to anyone.
+fn has_misjoined_name(spellings: [Text]) -> Bool {
+  var people = List<Person>(), is_joined = false
   for spelling in spellings {
     word = vocabulary.meaning(spelling)
-    if word is some(:member(_)) {
-      if is_joined and people == 2 { return true }
-      (people, is_joined) = (if is_joined { people + 1 } else { 1 }, false)
+    if word is some(:person(person)) {
+      if not is_joined { people.clear() }
+      people.push(person)
+      if people.size == 3 or (people.size == 2 and people.has(:they)) { return true }
+      is_joined = false
     } else if spelling == "on" {
       is_joined = true
     } else if word is not some(:half(_)) and spelling is not ("of" | ",") {
-      people = 0
+      people.clear()
     }
   }
 

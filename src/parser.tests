@@ -1,11 +1,12 @@
+import ./cast { Head }
 import ./household { Household }
 import ./scenes
 import ./sentences { Mention, Sentence }
 
-const cook = Name { member: :cook }
-const maud = Name { member: :maud }
-const cooks_head = Name { member: :cook, half: :head }
-const mauds_body = Name { member: :maud, half: :body }
+const cook = Name { person: :member(:cook) }
+const maud = Name { person: :member(:maud) }
+const cooks_head = Name { person: :member(:cook), half: :head }
+const mauds_body = Name { person: :member(:maud), half: :body }
 
 test "a task can be ordered in many ways" {
   line = each(
@@ -113,7 +114,7 @@ test "a giver can be named by the thing, and a fetch can say whom it's from" {
 test "a name of several words is one name" {
   expect parse("Auntie Maud") == :name(maud)
   expect parse(each("Grimble the butler", "Grimble, the butler"))
-    == :name(Name { member: :grimble })
+    == :name(Name { person: :member(:grimble) })
   expect parse("the head on Aunt Maud") == :name(Name { ..mauds_body, means_wearer: true })
   expect parse("Cook's head on the Colonel's body") == :name(Name { ..cooks_head, on: :colonel })
   expect parse("Cook's head, on Pip's body") == :name(Name { ..cooks_head, on: :pip })
@@ -151,7 +152,7 @@ test "a question that has the words of an order isn't one" {
 test "everyone answers to their other names" {
   (word, member) =
     each(("aunt", Head.maud), ("col", Head.colonel), ("butler", Head.grimble), ("boy", Head.pip))
-  expect parse(word) == :name(Name { member })
+  expect parse(word) == :name(Name { person: :member(member) })
 }
 
 fn is_order(line: Str) -> Bool {
@@ -207,7 +208,7 @@ test "a name has a half only if the line says that half of it" (
   for way in ["to", "into", "up to", "down to", "on to"] {
     for pause in [",", ":", "!"] {
       expect parse("{member.name}{pause} head {way} the {room.name}")
-        == :order(Draft { action: :go(room), actor: Name { member } })
+        == :order(Draft { action: :go(room), actor: Name { person: :member(member) } })
     }
   }
 
@@ -219,7 +220,7 @@ test "a name has a half only if the line says that half of it" (
     "{someone}'s {half.name}, take the keys from {member.name}",
   ] {
     :order(draft) = (parse(line) catch _ { continue }) else continue
-    expect draft.target == Name { member }
+    expect draft.target == Name { person: :member(member) }
   }
 }
 

@@ -4,9 +4,9 @@ import ./bickering { Bickering }
 import ./cast { Head, Pair }
 import ./game { Game, Order, Refusal }
 import ./hints
-import ./names { NoSuchPair, Question }
+import ./names { NoSuchPair, NoTheyYet, Question }
 import ./narrator
-import ./page { Page, body_name, head_name }
+import ./page { Page, body_name, head_name, pair_name }
 import ./parser { Command, Draft, Name, Puzzle }
 import ./report
 import ./views
@@ -17,6 +17,7 @@ const thursday_prologue: Str = embed "thursday_prologue.txt"
 const help: Str = embed "help.txt"
 const thursday_help: Str = embed "thursday_help.txt"
 const invitation = "For the Inspector's return visit, start the game with --thursday."
+const no_they_yet = "There is no THEY yet. Nobody has had an order, and nobody is volunteering."
 
 pub type Session {
   game: Game,
@@ -27,10 +28,10 @@ pub type Session {
 }
   // An open question is never stale, so its answer goes to the name that it asked about.
   claim if @pending is some((draft, _)) {
-    every order: Order { not names.spells_out(@game.house, draft, order) }
+    every order: Order { not names.spells_out(@game.house, @they, draft, order) }
   }
-  claim if @pending is some((draft, :which_half(member))) {
-    names.first_unclear(@game.house, draft) == member
+  claim if @pending is some((draft, :which_half(pair))) {
+    names.first_unclear(@game.house, @they, draft) == pair
   }
 
 pub fn Session.new(seed: Int, day: Day = :ordinary) -> Session { Session { game: Game(seed, day) } }
@@ -55,12 +56,17 @@ pub fn Session.opening(self) -> Page {
 spec fn Session.is_ordered(self, command: Command, order: Order) -> Bool {
   house = @game.house
   match (command, @pending) {
-    (:order(draft), _) => names.spells_out(house, draft, order)
-    (:name(actor), some((draft, :who))) => names.spells_out(house, Draft { ..draft, actor }, order)
-    (:name(name), some((draft, :which_half(member)))) => name.member == member
-      and names.spells_out(house, names.with_answer(house, draft, name), order)
-    (:half(half), some((draft, :which_half(member)))) =>
-      names.spells_out(house, names.with_answer(house, draft, Name { member, half }), order)
+    (:order(draft), _) => names.spells_out(house, @they, draft, order)
+    (:name(actor), some((draft, :who))) =>
+      names.spells_out(house, @they, Draft { ..draft, actor }, order)
+    (:name(name), some((draft, :which_half(pair)))) => names.is_answer(@they, pair, name)
+      and names.spells_out(house, @they, names.with_answer(house, @they, draft, name), order)
+    (:half(half), some((draft, :which_half(pair)))) => names.spells_out(
+      house,
+      @they,
+      names.with_answer(house, @they, draft, names.half_of(pair, half)),
+      order,
+    )
     (:bare(:wait), _) => order is :wait
     (:bare(:ready), _) => order is :let_in
     (:bare(:goodbye), _) => order is :show_out
@@ -101,28 +107,45 @@ pub fn Session.reply(edit self, line: Str) -> Page {
   match (command, @pending.take()) {
     (:order(draft), _) => @consider(edit page, draft)
     (:name(actor), some((draft, :who))) => @consider(edit page, Draft { ..draft, actor })
-    (:half(half), some((draft, :which_half(member)))) =>
-      @consider(edit page, names.with_answer(@game.house, draft, Name { member, half }))
-    (:name(name), some((draft, :which_half(member)))) if name.member == member =>
-      @consider(edit page, names.with_answer(@game.house, draft, name))
+    (:half(half), some((draft, :which_half(pair)))) =>
+      @consider(edit page, names.with_answer(@game.house, @they, draft, names.half_of(pair, half)))
+    (:name(name), some((draft, :which_half(pair)))) if names.is_answer(@they, pair, name) =>
+      @consider(edit page, names.with_answer(@game.house, @they, draft, name))
     (:half(_), some((draft, :who))) => @consider(edit page, draft)
     (:half(_), none) => page.say("Whose? There are five of those about.")
-    (:name(name) | :examine(name) | :ask(name), _)
-      if names.false_pair(@game.house, name) is some(pair) => page.say(correction(pair))
-    (:name(name) | :examine(name) | :ask(name), _) if name.means_wearer =>
-      views.knowledge(edit page, @game.house, @game.house.head_on(name.member.own_body))
-    (:name(name) | :examine(name), _) => {
-      if name.half != :body { views.knowledge(edit page, @game.house, name.member) }
-      if name.half != :head { views.physique(edit page, @game.house, name.member.own_body) }
-    }
-    (:ask(name), _) if name.half == :body =>
-      page.say("{body_name(name.member.own_body)} shrugs. Only heads know things.")
-    (:ask(name), _) => views.knowledge(edit page, @game.house, name.member)
+    (:name(name) | :examine(name), _) => @describe(edit page, name, is_asked: false)
+    (:ask(name), _) => @describe(edit page, name, is_asked: true)
     (:explain(task), _) => views.explain(edit page, @game, task)
     (:bare(verb), _) => @answer_verb(edit page, verb)
   }
 
   page
+}
+
+// Replies to ASK or LOOK AT with a name. Neither asks which half.
+fn Session.describe(self, edit page: Page, name: Name, is_asked: Bool) {
+  house = @game.house
+  Pair { head, body } = names.halves(@they, name) else {
+    page.say(no_they_yet)
+    return
+  }
+
+  if names.false_pair(house, @they, name) is some(pair) {
+    page.say(correction(pair))
+    return
+  }
+
+  match name.half {
+    _ if name.means_wearer => views.knowledge(edit page, house, house.head_on(body))
+    some(:body) if is_asked => page.say("{body_name(body)} shrugs. Only heads know things.")
+    some(:body) => views.physique(edit page, house, body)
+    none if not is_asked => {
+      views.knowledge(edit page, house, head)
+      shown = if name.person is :they { house.body_under(head) } else { body }
+      views.physique(edit page, house, shown)
+    }
+    none | some(:head) => views.knowledge(edit page, house, head)
+  }
 }
 
 fn apology(puzzle: Puzzle) -> Text {
@@ -177,7 +200,7 @@ fn Session.consider(edit self, edit page: Page, draft: Draft) {
 
   // A doubt is put to the player, and the order is kept for the answer. But nobody is sought for a
   // chore that's off the list.
-  claim if names.resolve((old @game).house, draft) fails Question(doubted) {
+  claim if names.resolve((old @game).house, old @they, draft) fails Question(doubted) {
     if doubted is :who
         and draft.action is :perform(task)
         and not (old @game).house.agenda.has(task) {
@@ -187,9 +210,10 @@ fn Session.consider(edit self, edit page: Page, draft: Draft) {
     }
   }
 
-  order = names.resolve(@game.house, draft) catch doubt {
+  order = names.resolve(@game.house, @they, draft) catch doubt {
     match doubt {
       NoSuchPair(named) => page.say(correction(named.pair))
+      NoTheyYet(_) => page.say(no_they_yet)
       Question(:who) if draft.action is :perform(task) and not @game.house.agenda.has(task) =>
         narrator.refuse(edit page, :not_today(task))
       Question(question) => {
@@ -207,10 +231,10 @@ fn Session.consider(edit self, edit page: Page, draft: Draft) {
 fn Session.ask(self, edit page: Page, question: Question) {
   match question {
     :who => page.say("Who is to do that?")
-    :which_half(member) => {
+    :which_half(pair) => {
       house = @game.house
-      (carrier, own) = (house.body_under(member), member.own_body)
-      page.say("Which half of {member.title} do you mean?")
+      (carrier, own) = (house.body_under(pair.head), pair.body)
+      page.say("Which half of {pair_name(pair)} do you mean?")
       page.row("1. The HEAD, on {body_name(carrier)}, in the {house.room_of(carrier).name}")
       page.row(
         "2. The BODY, under {head_name(house.head_on(own))}, in the {house.room_of(own).name}"

@@ -26,9 +26,12 @@ pub table Half | words: Str {
   body         | "body b 2"
 }
 
+// THEY are whoever was last given an order.
+pub type Person = member(Head) | they
+
 pub type Word =
   | verb(Verb)
-  | member(Head)
+  | person(Person)
   | half(Half)
   | task(Task)
   | room(Room)
@@ -77,9 +80,9 @@ const filler = """
   """
 
 fn synonyms() -> List<(Word, Text)> {
-  var all: List<(Word, Text)> = [(:filler, filler)]
+  var all: List<(Word, Text)> = [(:filler, filler), (:person(:they), "they them")]
   for verb in Verb.all { all.push((:verb(verb), verb.words)) }
-  for head in Head.all { all.push((:member(head), member_words(head))) }
+  for head in Head.all { all.push((:person(:member(head)), member_words(head))) }
   for half in Half.all { all.push((:half(half), half.words)) }
   for task in Task.all { all.push((:task(task), task_words(task))) }
   for room in Room.all { all.push((:room(room), room.name)) }
@@ -124,9 +127,11 @@ pub fn spellings(line: Str) -> List<Text> {
   plain = significant(without_please(plain.words().list())).join(" ")
   for (phrase, word) in phrases { plain = plain.replace(phrase, word) }
 
-  // In "Cook, head to the hall", HEAD doesn't say which half.
+  // In "Cook, head to the hall" and "they head to the hall", HEAD doesn't say which half.
   for way in ["to", "into", "in", "up", "down", "on to"] {
-    plain = plain.replace(", head {way} ", ", go {way} ")
+    for lead in [",", "they", "them"] {
+      plain = plain.replace("{lead} head {way} ", "{lead} go {way} ")
+    }
   }
 
   plain.words().map(word => copy word)
@@ -158,7 +163,7 @@ fn significant(words: [Str]) -> List<Text> {
 
 // The apostrophe may be left out, as in "cooks keys".
 fn is_possessive(word: Str) -> Bool {
-  word == "s" or (word.ends_with("s") and meaning(word) is some(:member(_)))
+  word == "s" or (word.ends_with("s") and meaning(word) is some(:person(_)))
 }
 
 fn begins_with_thing(words: [Str]) -> Bool {

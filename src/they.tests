@@ -1,0 +1,152 @@
+// THEY and THEM as a player meets them, in typed lines.
+import ./agenda { Day }
+import ./session { Session }
+
+// The reply to the last of these lines, which a slash parts, with --seed 1.
+fn last_reply(lines: Str, day: Day = :ordinary) -> Text {
+  var session = Session(1, day), reply = ""
+  for line in lines.split('/') {
+    reply = session.reply(line).lines.join(" ").words().list().join(" ")
+  }
+
+  reply
+}
+
+test "THEY are the one whose order was refused" {
+  refused = "colonel, hide the still / body"
+  expect last_reply(refused).ends_with("Those pockets need the keys in them.")
+  expect last_reply("{refused} / they, fetch the keys").starts_with(
+    "Grimble-on-Colonel marches to the hall. Cook-on-Grimble hands the keys to Grimble-on-Colonel."
+  )
+  reply = last_reply("{refused} / they, fetch the keys / they hide the still")
+  expect reply.starts_with("Grimble-on-Colonel unlocks the cellar") and reply.contains("3:06")
+}
+
+test "at the start there's no THEY yet" {
+  line = each(
+    "they, sneeze",
+    "cook b, sneeze at them",
+    "ask them",
+    "look at them",
+    "them",
+    "cook, sneeze at them",
+    "take the keys from them",
+    "give the keys to them",
+    "unblock the chimney / them",
+  )
+  expect last_reply(line).starts_with("There is no THEY yet.")
+  expect last_reply("{line} / pip b / look").contains("3:00")
+}
+
+test "a gift with no giver makes THEY the one who had the thing" {
+  gift = "cook b, go to the hall / give the matches to them"
+  expect last_reply(gift).starts_with(
+    "Grimble-on-Colonel marches to the hall. Grimble-on-Colonel hands the matches to Pip-on-Cook."
+  )
+  reply = last_reply("{gift} / they, go to the kitchen")
+  expect reply.starts_with("Grimble-on-Colonel marches to the kitchen.")
+  expect reply.contains("Pip Cook (heatproof) hall") and reply.contains("3:09")
+}
+
+test "THEY outlast the lines that order nobody" {
+  reply = last_reply(
+    "grimble b, go to the study / look at cook / hint / pip, sneeze / cook-on-pip, sneeze / "
+      + "xyzzy / wait / they go to the kitchen"
+  )
+  expect reply.starts_with("Cook-on-Grimble glides to the kitchen.") and reply.contains("3:09")
+}
+
+test "THEM says who is to do it" {
+  lines = "pip b, go to the kitchen / unblock the chimney"
+  expect last_reply(lines) == "Who is to do that?"
+  reply = last_reply("{lines} / them")
+  expect reply.starts_with("Maud-on-Pip goes up the kitchen chimney") and reply.contains("3:06")
+}
+
+// After either of these THEY are Cook-on-Grimble. The sneeze leaves Cook in one piece, and Pip's
+// head on Grimble's body.
+const together = "grimble b, go to the study"
+const parted = "grimble b, sneeze"
+
+test "ASK THEM tells of the head, and LOOK AT THEM of the body under it too" {
+  (start, under) = each((together, "grimble"), (parted, "cook"))
+  (secrets, physique) = (last_reply("ask cook"), last_reply("look at {under}'s body"))
+  expect last_reply("{start} / ask them") == secrets
+  expect last_reply("{start} / " + each("look at them", "them")) == "{secrets} {physique}"
+}
+
+test "THEY and THEM are the same person" {
+  expect last_reply("{together} / they, sneeze at them")
+    == "That takes two, and both of those are Cook-on-Grimble."
+}
+
+test "THEY get blank looks in a question, or joined to another name by ON" {
+  line = each(
+    "they, sneeze?",
+    "they-on-pip, sneeze",
+    "they-on-grimble, sneeze",
+    "cook-on-them, sneeze",
+    "they on them, sneeze",
+    "sneeze cook's head on them",
+    "sneeze pip's body on them",
+    "swap them on the body of pip",
+    "look at cook-on-them",
+  )
+  expect last_reply("{together} / {line}").starts_with("Five heads look blank.")
+  expect last_reply("{together} / {line} / look").contains("3:03")
+}
+
+test "a thing can be taken from THEM, after any lines that cost nothing" {
+  lines = "{together} / ask them / look at them / they, sneeze at them / they-on-pip, sneeze / "
+    + "they, sneeze?"
+  expect last_reply("{lines} / look").contains("3:03")
+  expect last_reply("{lines} / colonel b, take the keys from them")
+    .starts_with("Cook-on-Grimble hands the keys to Grimble-on-Colonel.")
+}
+
+test "THEY can be in the net" {
+  lines = "wait / wait / wait / colonel b go study / they, go to the hall"
+  expect last_reply(lines, :thursday).starts_with("Grimble-on-Colonel is in the net")
+  expect last_reply("{lines} / look", :thursday).contains("3:12")
+  reply = last_reply("{lines} / cook b, fetch the matches from them", :thursday)
+  expect reply.starts_with(
+    "Pip-on-Cook bustles to the study. Grimble-on-Colonel hands the matches to Pip-on-Cook."
+  )
+  expect reply.contains("3:15")
+}
+
+test "once a sneeze has parted THEM, an order asks which half" {
+  line = each(
+    "they, go to the cellar",
+    "they head to the cellar",
+    "have them head to the cellar",
+    "pip b, sneeze on them",
+    "bake the cake / them",
+    "they, sneeze / them",
+  )
+  expect last_reply("{parted} / {line}")
+    == "Which half of Cook-on-Grimble do you mean? 1. The HEAD, on Cook's body, in the kitchen "
+      + "2. The BODY, under Pip's head, in the hall"
+  expect last_reply("{parted} / {line} / look").contains("3:03")
+}
+
+test "either half of THEM can be chosen, and no other" {
+  (head, body) = ("Cook bustles", "Pip-on-Grimble glides")
+  (lines, expected) = each(
+    ("they go cellar / head", head),
+    ("they go cellar / cook's head", head),
+    ("they h go cellar", head),
+    ("they go cellar / 2", body),
+    ("they go cellar / grimble's body", body),
+    ("they b go cellar", body),
+    ("they go cellar / cook's body", "Cook's body has"),
+    ("they go cellar / grimble's head", "Grimble's head knows"),
+  )
+  expect last_reply("{parted} / {lines}").starts_with(expected)
+}
+
+test "THEM says which half only of someone that they have a half of" {
+  expect last_reply("{together} / cook, go to the cellar / them")
+    .starts_with("Cook-on-Grimble glides to the cellar.")
+  expect last_reply("{together} / pip, go to the cellar / them / body / look").contains("3:03")
+}
