@@ -35,6 +35,21 @@ pub fn Sentence.order(self) -> Order {
   }
 }
 
+// The same deed, with any other actor or target that's given, and everyone named as in
+// "cook-on-pip".
+pub fn Sentence.recast(self, actor: Body?, target: Body?) -> Sentence {
+  deed: Deed = match @deed {
+    :sneeze_at(other) => :sneeze_at(in_full(target else other.body))
+    :give(item, other) => :give(item, in_full(target else other.body))
+    :fetch_from(item, other) => :fetch_from(item, in_full(target else other.body))
+    else => @deed
+  }
+
+  Sentence { ..self, actor: in_full(actor else @actor.body), deed }
+}
+
+fn in_full(body: Body) -> Mention { Mention { body, style: :hyphens } }
+
 // A gift with no giver comes from whoever has the thing, so that isn't asked about.
 fn Sentence.is_unaddressed(self) -> Bool { @manner is :to_nobody and @deed is not :give(_, _) }
 

@@ -120,6 +120,7 @@ type Babble =
   | cook
   | pip
   | maud
+  | they
   | head
   | body
   | of
@@ -421,6 +422,54 @@ test "a drawn line gets just the questions that it needs, and then does what it 
 
     expect reply.lines == expected.lines
     expect session.game.house == twin.game.house and session.game.turn == twin.game.turn
+  }
+}
+
+// Where THEM is put in a sentence, and which half the player means if they've come apart.
+data Usage { is_actor: Bool, is_target: Bool, means_head: Bool }
+
+test "THEM gets the reply that the full name would, after asking which half if they're apart" (
+  seed: Int,
+  day: Day,
+  first: Body,
+  said: List<(Sentence, Usage)>,
+) {
+  // The twin hears every name in full, and `they` is the test's own record of who is meant.
+  opening = "{first.name} b, go to the hall"
+  var session = after_typing(seed, opening, day), twin = after_typing(seed, opening, day)
+  var they = Game(seed, day).house.pair(first)
+  for (drawn, usage) in said {
+    house = twin.game.house
+    meant = if usage.means_head { house.body_under(they.head) } else { they.body }
+    full_name = "{house.head_on(meant).name}-on-{meant.name}"
+    sentence = drawn.recast(
+      if usage.is_actor { meant } else { none },
+      if usage.is_target { meant } else { none },
+    )
+
+    var lines: List<Text> = [sentence.line(house).lower_ascii()], reply = "", expected = ""
+    for (_, answer) in sentence.questions(house) { lines.push(answer) }
+    for line in lines {
+      reply = session.hear(line.replace(full_name, "them"))
+      expected = twin.hear(line)
+    }
+
+    if house.pair(meant) != they {
+      for _ in 0..lines.sum(line => line.count(full_name)) {
+        expect reply.starts_with("Which half of {pair_name(they)} do you mean?")
+        reply = session.hear(if usage.means_head { "head" } else { "body" })
+      }
+    }
+
+    expect reply == expected
+    expect session.game.house == twin.game.house and session.game.turn == twin.game.turn
+    if sentence.needless_chore(house) is none { they = house.pair(sentence.actor.body) }
+    if session.is_over() { break }
+
+    secrets = twin.hear("ask {they.head.name}")
+    physique = twin.hear("look at {twin.game.house.body_under(they.head).name}'s body")
+    expect session.hear("ask them") == secrets
+    expect session.hear("look at them") == "{secrets} {physique}"
   }
 }
 
