@@ -3,6 +3,7 @@ An order takes three minutes, walking included. A refusal takes none.
   COOK, SNEEZE AT PIP         go to Pip's room and sneeze (or just SNEEZE)
   COOK, GO TO THE HALL        or the parlour, study, kitchen or cellar
   COOK, FETCH THE KEYS        or GIVE THE KEYS TO COOK
+  THEY, FETCH THE KEYS        THEY or THEM is whoever last had an order
   WAIT
   READY, GOODBYE              let the Inspector in early, or show him out
 When someone is in two places, say COOK'S HEAD or COOK'S BODY, or you will be

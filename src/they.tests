@@ -150,3 +150,8 @@ test "THEM says which half only of someone that they have a half of" {
     .starts_with("Cook-on-Grimble glides to the cellar.")
   expect last_reply("{together} / pip, go to the cellar / them / body / look").contains("3:03")
 }
+
+test "HELP shows THEY on either day, and a hint still gives the name" {
+  expect last_reply("help", each(Day.all)).contains("THEY, FETCH THE KEYS THEY or THEM is")
+  expect last_reply("pip b, bake the cake / hint").ends_with("PIP'S BODY, UNBLOCK THE CHIMNEY")
+}
