@@ -132,8 +132,13 @@ pub fn resolve(house: Household, they: Pair?, draft: Draft) -> Order {
       and (names_pair(they, draft.actor, named.pair) or names_pair(they, draft.target, named.pair))
   }
 
+  claim if fails NoTheyYet(_) {
+    they is none and (draft.actor?.person == :they or draft.target?.person == :they)
+  }
+
   // No answer about the actor could save this order, so the player isn't asked for one.
-  if they is none and draft.target?.person == :they { fail NoTheyYet {} }
+  has_target = draft.action is :sneeze | :give(_) | :fetch(_)
+  if they is none and has_target and draft.target?.person == :they { fail NoTheyYet {} }
 
   actor = if draft.actor is none
       and draft.action is :give(item)
@@ -154,8 +159,40 @@ pub fn resolve(house: Household, they: Pair?, draft: Draft) -> Order {
   }
 }
 
+// The name that's given, with one half of a member in place of a plain THEY.
+spec fn in_full(they: Pair, half: Half, given: Name?) -> Name? {
+  if given == (Name { person: :they }) { half_of(they, half) } else { given }
+}
+
+// While THEY are together, a draft gives just the order that it would with either half named.
+pub proof fn they_are_as_if_named(house: Household, they: Pair, half: Half, draft: Draft) {
+  require house.head_on(they.body) == they.head
+
+  spec named = Draft {
+    ..draft,
+    actor: in_full(they, half, draft.actor),
+    target: in_full(they, half, draft.target),
+  }
+
+  claim every order: Order {
+    spells_out(house, they, draft, order) == spells_out(house, they, named, order)
+  }
+}
+
 // Whether a name has one of the two halves that the player was asked to choose between.
 pub fn is_answer(they: Pair?, asked: Pair, name: Name) -> Bool {
+  claim result
+    == (stands_for(they, name) is some(named) and match name.half {
+      some(:head) => named.head == asked.head
+      some(:body) => named.body == asked.body
+      none => named.head == asked.head or named.body == asked.body
+    })
+
+  // No other member's name answers "Which half of Cook?", and hers always does.
+  claim if asked.is_matched() and name.person is :member(member) {
+    result == (member == asked.head)
+  }
+
   pair = halves(they, name) else return false
   (name.half != :body and pair.head == asked.head)
     or (name.half != :head and pair.body == asked.body)
@@ -163,6 +200,10 @@ pub fn is_answer(they: Pair?, asked: Pair, name: Name) -> Bool {
 
 // What a bare HEAD or BODY is short for, as an answer.
 pub fn half_of(asked: Pair, half: Half) -> Name {
+  claim result.half == half and result.on is none
+  claim stands_for(none, result) is some(named)
+    and if half is :head { named.head == asked.head } else { named.body == asked.body }
+
   Name { person: :member(if half is :head { asked.head } else { asked.body.owner }), half }
 }
 
@@ -175,7 +216,9 @@ pub fn with_answer(house: Household, they: Pair?, draft: Draft, answer: Name) ->
       Draft { ..draft, target: answer }
     }
 
-  if draft.actor is some(actor) and identify(house, they, actor) is none {
+  if draft.actor is some(actor)
+      and halves(they, actor) is not none
+      and identify(house, they, actor) is none {
     return Draft { ..draft, actor: answer }
   }
 

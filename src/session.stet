@@ -83,6 +83,13 @@ pub fn Session.reply(edit self, line: Str) -> Page {
   claim every Session.play(played, _, _) returned _ { identical(@game, played.game) }
   claim if @has_quit { parser.parse(line) returns :bare(:quit) }
 
+  // Only an order that's tried changes who THEY are. Looking, asking, a hint or a wait never does.
+  claim @they == old @they or Session.play called
+  claim every Session.play(played, _, _) returned _ { @they == played.they }
+  claim if parser.parse(line) returns (:examine(_) | :ask(_) | :explain(_) | :bare(_)) {
+    @they == old @they
+  }
+
   // An order is tried if the player gave it, and only then.
   claim before Session.play(current, _, order) {
     identical(current.game, old @game)
@@ -251,6 +258,9 @@ fn Session.play(edit self, edit page: Page, order: Order) {
   claim before Game.play(current, tried) { identical(current, old @game) and tried == order }
   claim identical(@game, old @game) or Game.play returned _
   claim every Game.play(played, _) returned _ { identical(@game, played) }
+
+  // THEY become the pair that was given the order, whatever comes of it.
+  claim @they == if order.actor() is some(told) { (old @game).house.pair(told) } else { old @they }
 
   // This comes first, since a refused order counts, and one that's carried out may move the head.
   if order.actor() is some(body) { @they = @game.house.pair(body) }
