@@ -16,3 +16,8 @@ grep -q 'You slip out' out
 { yes drain | head -n 1000000 | tr '\n' ' '; echo; yes wait | head -n 40; } | "$PROGRAM" --thursday --seed 1 > out
 grep -q 'Bodies, netted\.* *-9$' out
 grep -q '^CONDEMNED. Two visits' out
+
+# Nor is a long line of THEMs, which leaves THEY as they were.
+{ echo 'pip b, bake'; yes 'them head on to' | head -n 300000 | tr '\n' ' '; printf '\nthey, go to the hall\n'; } | "$PROGRAM" --seed 1 > out
+grep -q '^Say who and where' out
+grep -q '^Maud-on-Pip scampers to the hall' out
