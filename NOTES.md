@@ -1,10 +1,5 @@
 # Notes
 
-## Open questions
-- Who are THEY once a sneeze has parted the head and the body that were given the order? The ticket
-  doesn't say, and none of its cases has it. The name could then mean two people, so by rule 6 an order
-  asks which half. If THEY should always follow the head, or the body, that question would go.
-
 ## Rules that must always hold
 They hold on the ordinary day and on Thursday.
 1. Every body has exactly one head, and no head is ever lost or in two places.
