@@ -224,6 +224,20 @@ test "hints don't turn a pass into a failure" {
   expect session.follow_hints().contains("PASSED")
 }
 
+test "a hint doesn't give up on a game that two orders would pass" {
+  var session = after_typing(
+    38,
+    "wait / ".repeat(12)
+      + "pip b sneeze maud b / maud b shell / grimble b fetch toffee / grimble b parrot / "
+      + "grimble b sneeze maud b / maud b safe / grimble b sneeze cook b / cook b fetch matches / "
+      + "cook b range / pip spectacles / colonel armchair / grimble deeds / cook b sneeze maud b",
+    :thursday,
+  )
+  expect session.hear("look").contains("4:15") and marks.total(session.game) == 59
+  expect not session.hear("hint").contains("GOODBYE")
+  expect session.follow_hints().contains("PASSED")
+}
+
 test "hints make something of a tea that nothing is ready for" {
   (lines, least) = each(("ready / wait / wait / wait / wait", 8), ("ready", 21))
   var session = after_typing(1, lines)
