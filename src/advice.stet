@@ -28,6 +28,9 @@ pub fn advise(game: Game) -> Advice {
     every other: Order { earns_at_most(game, other, marks.total(game)) }
   }
 
+  // GOODBYE is never advised if it would fail and two more orders could pass.
+  claim if result.order is :show_out and marks.total(game) < 60 { is_lost_for_two(game) }
+
   // During tea, marks that are within reach stay within reach.
   claim if game.is_teatime() and game.preview(result.order) returns some(next) {
     every goal: Int {
@@ -52,6 +55,7 @@ pub fn marks_by_following_hints(start: Game) -> Int {
   proved require start.is_teatime()
 
   claim result >= marks.total(start)
+  claim result >= 60 or is_lost_for_two(start)
 
   var game = copy start
   while not game.is_over() {
@@ -61,6 +65,20 @@ pub fn marks_by_following_hints(start: Game) -> Int {
   }
 
   marks.total(game)
+}
+
+// Whether GOODBYE would fail, both now and after any one order.
+spec fn is_lost_for_one(game: Game) -> Bool {
+  marks.total(game) < 60
+    and (game.is_over() or every order: Order { earns_at_most(game, order, 59) })
+}
+
+// Whether GOODBYE would fail, both now and after any one or two orders.
+spec fn is_lost_for_two(game: Game) -> Bool {
+  marks.total(game) < 60
+    and (game.is_over() or every order: Order {
+      if game.preview(order) returns some(next) { is_lost_for_one(next) }
+    })
 }
 
 // Whether GOODBYE would give that many marks, now or after some of the plan's steps.
