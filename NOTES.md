@@ -17,6 +17,8 @@ They hold on the ordinary day and on Thursday.
     nobody in one piece is ever in the net.
 12. An order with THEY or THEM does and costs just what it would with that person named in full.
 13. Looking, asking and taking a hint never change who THEY are.
+14. A hint never sends me to fail when two more orders could pass. From any such moment of tea,
+    following the hints passes.
 
 ## Other rules
 The rules of play that HELP gives are in src/help.txt, and Thursday's in src/thursday_help.txt.
@@ -58,6 +60,8 @@ Besides those:
   and it may count on a tickle that the board doesn't show yet.
 - A hint offers GOODBYE only if no single order, followed by GOODBYE, would earn more. Before the 30th
   order, it then says that the rest isn't worth the time that's left.
+- When the hints' own plan would fail, a hint at tea is the one order that would pass, or else the
+  first of the two that would pass with most marks.
 - QUIT, or the end of the input, ends the game with no report. Nothing is saved.
 
 ### THEY and THEM

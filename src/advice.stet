@@ -15,6 +15,7 @@ pub type Aim =
   | sitting_out
   | nothing_left
   | quick_marks
+  | scraping_through
   | out_of_time
   | last_order
 
@@ -34,7 +35,7 @@ pub fn advise(game: Game) -> Advice {
   // During tea, marks that are within reach stay within reach.
   claim if game.is_teatime() and game.preview(result.order) returns some(next) {
     every goal: Int {
-      if plan_reaches(game, goal) { plan_reaches(next, goal) }
+      if is_within_reach(game, goal) { is_within_reach(next, goal) }
     }
   }
 
@@ -42,14 +43,19 @@ pub fn advise(game: Game) -> Advice {
     return Advice { aim: :last_order, order: best_before_goodbye(game) }
   }
 
+  if not game.is_teatime() { return next_in_plan(game) }
+
+  peak = peak_of_plan(game)
+  if peak < marks.to_pass and shortcut_to_pass(game) is some(shortcut) { return shortcut }
+
   // The plan may spend marks, so long as there's time for it to win more back.
-  if not game.is_teatime() or peak_of_plan(game) > marks.total(game) { return next_in_plan(game) }
+  if peak > marks.total(game) { return next_in_plan(game) }
 
   order = best_before_goodbye(game)
   Advice { aim: if order is :show_out { :out_of_time } else { :quick_marks }, order }
 }
 
-// Nothing calls this. It's here for its claim, which holds from every moment of tea, and so from
+// Nothing calls this. It's here for its claims, which hold from every moment of tea, and so from
 // each hint along the way.
 pub fn marks_by_following_hints(start: Game) -> Int {
   proved require start.is_teatime()
@@ -59,7 +65,8 @@ pub fn marks_by_following_hints(start: Game) -> Int {
 
   var game = copy start
   while not game.is_over() {
-    invariant game.is_teatime() and plan_reaches(game, marks.total(start))
+    invariant game.is_teatime() and is_within_reach(game, marks.total(start))
+    invariant is_lost_for_two(start) or is_within_reach(game, 60)
 
     game = game.preview(advise(game).order) else panic("advice is never refused")
   }
@@ -79,6 +86,10 @@ spec fn is_lost_for_two(game: Game) -> Bool {
     and (game.is_over() or every order: Order {
       if game.preview(order) returns some(next) { is_lost_for_one(next) }
     })
+}
+
+spec fn is_within_reach(game: Game, goal: Int) -> Bool {
+  plan_reaches(game, goal) or (goal <= 60 and not is_lost_for_two(game))
 }
 
 // Whether GOODBYE would give that many marks, now or after some of the plan's steps.
@@ -104,6 +115,55 @@ spec fn earns_at_most(game: Game, order: Order, most: Int) -> Bool {
   if game.preview(order) returns some(next) { marks.total(next) <= most }
 }
 
+// The order that would pass a failing game, or else the first of the two that would pass it best.
+fn shortcut_to_pass(game: Game) -> Advice? {
+  proved require game.is_teatime() and not game.is_over() and marks.total(game) < 60
+
+  claim if result is none { is_lost_for_two(game) }
+  claim if result is some(found) { game.allows(found.order) and found.order is not :show_out }
+  claim if result is some(found) and game.preview(found.order) returns some(next) {
+    not is_lost_for_one(next)
+  }
+
+  if most_after_one(game) >= marks.to_pass {
+    return Advice { aim: :quick_marks, order: best_before_goodbye(game) }
+  }
+
+  var best: Order? = none, most = marks.to_pass - 1
+  orders = orders_at_tea()
+  for at, order in orders {
+    invariant match best {
+      some(first) => game.allows(first)
+        and first is not :show_out
+        and most >= 60
+        and if game.preview(first) returns some(next) { not is_lost_for_one(next) }
+      none => most == 59 and every other in orders[..at] {
+        if game.preview(other) returns some(next) { is_lost_for_one(next) }
+      }
+    }
+
+    earned = most_after_one(game.preview(order) else continue)
+    if earned > most { (best, most) = (order, earned) }
+  }
+
+  prove every other: Order {
+    if game.allows(other) { other is :show_out or orders.has(other) }
+  }
+
+  prove if game.preview(:show_out) returns some(next) { is_lost_for_one(next) }
+  Advice { aim: :scraping_through, order: try best }
+}
+
+// The most that GOODBYE would give, now or after any one order.
+fn most_after_one(game: Game) -> Int {
+  proved require game.is_teatime()
+
+  claim (result < 60) == is_lost_for_one(game)
+
+  if game.is_over() { return marks.total(game) }
+  marks.total(game.preview(best_before_goodbye(game)) else panic("the best order is never refused"))
+}
+
 // The order after which GOODBYE would give most, or GOODBYE itself if none would add to the marks.
 fn best_before_goodbye(game: Game) -> Order {
   proved require game.is_teatime() and not game.is_over()
@@ -115,7 +175,7 @@ fn best_before_goodbye(game: Game) -> Order {
   }
 
   var best = Order.show_out, most = marks.total(game)
-  orders = [Order.wait] + Body.all.flat_map(orders_for)
+  orders = orders_at_tea()
   for at, order in orders {
     invariant every other in orders[..at] { earns_at_most(game, other, most) }
     invariant if game.preview(best) returns some(next) { marks.total(next) == most }
@@ -131,6 +191,8 @@ fn best_before_goodbye(game: Game) -> Order {
   prove earns_at_most(game, :show_out, most)
   best
 }
+
+fn orders_at_tea() -> List<Order> { [Order.wait] + Body.all.flat_map(orders_for) }
 
 // Even a walk or a gift can earn marks, by changing who is caught by the tickle that follows it.
 fn orders_for(body: Body) -> List<Order> {

@@ -134,6 +134,32 @@ test "GOODBYE is advised only if no order before it would earn more" (
   }
 }
 
+fn after_each_order(game: Game) -> List<Game> {
+  var all = List<Game>()
+  if game.is_over() { return all }
+  for order in every_order() {
+    var next = copy game
+    _ = next.play(order) catch _ { continue }
+    all.push(next)
+  }
+
+  all
+}
+
+// Drawn games seldom end near the pass mark, but those that start late often do.
+test "following the advice after a late start fails only if no two orders at tea would pass" {
+  var game = Game(each(36..40), each(Day.all)), teatime = List<Game>()
+  for _ in 0..12 { _ = game.play(:wait) }
+  while not game.is_over() {
+    if game.is_teatime() { teatime.push(game) }
+    _ = game.play(advise(game).order)
+  }
+
+  expect marks.total(game) >= 60 or teatime.flat_map(after_each_order).all(next => {
+    marks.total(next) < 60 and after_each_order(next).all(last => marks.total(last) < 60)
+  })
+}
+
 test "following the advice from the start passes, whatever the seed" (seed: Int, day: Day) {
   var game = Game(seed, day)
   while not game.is_over() { _ = game.play(advise(game).order) }

@@ -18,6 +18,7 @@ pub fn give(edit page: Page, game: Game) {
     :dodging(pair) => "{pair_name(pair)} is about to be netted. Try:"
     :sitting_out => "The net is in the way, and he can't hold it for ever. Try:"
     :quick_marks => "Time is short, and no one order would earn more than this. Try:"
+    :scraping_through => "Time is short, but this order and one more would pass. Try:"
     :out_of_time => "The rest isn't worth the time that's left. Try:"
     :last_order => "There is time for one more order, and none would earn more than this. Try:"
     :nothing_left => "There is nothing left to do but smile. Try:"
