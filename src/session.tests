@@ -529,3 +529,16 @@ test "a roundabout line does what it says, or else nothing" (
     expect session.game.turn == 0 or reply.lines == expected.lines
   }
 }
+
+const blank_looks = "Five heads look blank. One plain order at a time, please, or try HELP."
+
+test "an arrow key doesn't pick a half" {
+  var session = Session(1)
+  expect session.hear("cook\u{1b}[B, go to the cellar") == blank_looks
+  _ = session.hear("cook, go to the cellar")
+  for keys in ["\u{1b}[B\u{1b}[A", "\u{1b}[B", "\u{1b}[H"] {
+    expect session.hear(keys) == blank_looks and session.game.turn == 0
+  }
+
+  expect session.hear("head").starts_with("Cook-on-Grimble glides to the cellar.")
+}
