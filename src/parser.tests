@@ -301,3 +301,20 @@ test "a name with three people in it is refused, wherever it stands" (
     }
   }
 }
+
+test "a line with an escape character anywhere in it is refused" (
+  sentence: Sentence,
+  verb: Verb,
+  half: Half,
+  noise: Text,
+) {
+  lines: List<Text> = [sentence.line(Household()), verb.name, half.name, noise, ""]
+  for line in lines {
+    for at in 0..=line.size {
+      before = line.first_bytes(at)
+      for rest in ["", "[B", "OH", "[1;2H", noise] {
+        expect parse("{before}\u{1b}{rest}{line[before.size..]}") fails :muddled
+      }
+    }
+  }
+}
