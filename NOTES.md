@@ -19,6 +19,7 @@ They hold on the ordinary day and on Thursday.
 13. Looking, asking and taking a hint never change who THEY are.
 14. A hint never sends me to fail when two more orders could pass. From any such moment of tea,
     following the hints passes.
+15. No turn is spent on a half, a person or an order that I didn't name.
 
 ## Other rules
 The rules of play that HELP gives are in src/help.txt, and Thursday's in src/thursday_help.txt.
@@ -39,6 +40,7 @@ Besides those:
 - The game ends early once the day's six chores and the five requests are done and every head is home.
 - A line with an unknown word is refused whole. It leaves the narrator's question open, as does one
   that gets blank looks. Any other command that isn't an answer drops the question.
+- A line with an escape character in it, as an arrow key sends, gets blank looks whatever its words.
 - So that no turn is spent on a guess, a line isn't an order if its names are the wrong way round
   ("sneeze at Pip, Cook"), if it's passed on ("Cook, tell Pip to sneeze"), or if it has a part that
   the order can't use ("Cook, wait", "bake the cake in the cellar", "go from the hall").

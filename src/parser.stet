@@ -164,6 +164,9 @@ fn Parts.unmarked_role(self) -> Role {
 }
 
 pub fn parse(line: Str) -> Command {
+  // A terminal sends the Down key as ESC [ B, which would be read as BODY.
+  if line.contains("\u{1b}") { fail Puzzle.muddled }
+
   parts = take_apart(line)
   if parts.verbs.size > 1 or parts.tasks.size > 1 or parts.rooms.size > 1 or parts.items.size > 1 {
     fail Puzzle.muddled

@@ -6,10 +6,10 @@ set -eu
 yes wait | head -n 40 | "$PROGRAM" --seed 1 > out
 grep -q '^CONDEMNED' out
 
-# Bytes that aren't text, and a line of 5 MB, get a polite answer.
-{ printf '\377\033[2J\n'; yes cook | head -n 1000000 | tr '\n' ' '; printf '\nquit\n'; } | "$PROGRAM" > out
+# Bytes that aren't text, an escape sequence and a line of 5 MB each get a polite answer.
+{ printf '\377[2J\n\377\033[2J\n'; yes cook | head -n 1000000 | tr '\n' ' '; printf '\nquit\n'; } | "$PROGRAM" > out
 grep -q 'is not used in this house' out
-grep -q 'Five heads look blank' out
+[ "$(grep -c 'Five heads look blank' out)" = 2 ]
 grep -q 'You slip out' out
 
 # On Thursday that player also has three bodies netted, and the long line is no more trouble.
