@@ -23,6 +23,21 @@ test "heading somewhere doesn't say which half" {
   expect session.hear("body").starts_with("Pip-on-Cook bustles to the cellar.")
 }
 
+test "heading on somewhere doesn't say which half" {
+  way = each("head on down to the cellar", "head on up to the cellar", "head on into the cellar")
+  var session = Session(1), parted = after_typing(1, "grimble b, sneeze")
+  expect session.hear("cook, {way}").starts_with("Which half of Cook do you mean?")
+  expect session.hear("body").starts_with("Pip-on-Cook bustles to the cellar.")
+  expect session.game.turn == 1
+  expect parted.hear("they {way}").starts_with("Which half of Cook-on-Grimble do you mean?")
+}
+
+test "a head that's said to be on a body does say which half" {
+  var session = Session(1)
+  expect session.hear("cook, head on grimble's body, go to the cellar")
+    .starts_with("Cook-on-Grimble glides to the cellar.")
+}
+
 test "a half that's said of one person isn't given to another" {
   var session = Session(1)
   _ = session.hear(
