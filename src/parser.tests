@@ -224,6 +224,28 @@ test "a name has a half only if the line says that half of it" (
   }
 }
 
+type Way = on | to | into | in_ | up | down
+
+test "to HEAD somewhere is to GO there, by any run of small words" (
+  member: Head,
+  first: Way,
+  rest: List<Way>,
+  room: Room,
+) {
+  way = ([first] + rest).map(word => word.name.trim_suffix("_")).join(" ")
+  for someone in ["{member.name},", "{member.title}:", "they", "they,", "have them"] {
+    for (before, after) in [
+      ("", "the {room.name}"),
+      ("", "the chimney"),
+      ("", "and go to the {room.name}"),
+      ("to the {room.name},", ""),
+    ] {
+      expect understood("{before} {someone} head {way} {after}")
+        == understood("{before} {someone} go {way} {after}")
+    }
+  }
+}
+
 test "a thing's owner is never the one who is to get it" (
   one: Mention,
   another: Mention,
