@@ -127,14 +127,23 @@ pub fn spellings(line: Str) -> List<Text> {
   plain = significant(without_please(plain.words().list())).join(" ")
   for (phrase, word) in phrases { plain = plain.replace(phrase, word) }
 
-  // In "Cook, head to the hall" and "they head to the hall", HEAD doesn't say which half.
-  for way in ["to", "into", "in", "up", "down", "on to"] {
-    for lead in [",", "they", "them"] {
-      plain = plain.replace("{lead} head {way} ", "{lead} go {way} ")
-    }
+  words = plain.words().list()
+  List.filled_by(words.size, at => if is_heading(words, at) { "go" } else { copy words[at] })
+}
+
+// In "Cook, head to the hall" and "they head on down", HEAD is a verb. In "Cook, head on Pip's
+// body", it says which half.
+fn is_heading(words: [Str], at: Size) -> Bool {
+  if words.get(at) != "head" or words.get(at - 1) is not some("," | "they" | "them") {
+    return false
   }
 
-  plain.words().map(word => copy word)
+  match words.get(at + 1) {
+    some("to" | "into" | "in" | "up" | "down") => true
+    some("on") =>
+      not (words.get(at + 2) is some(next) and meaning(next) is some(:person(_) | :half(_)))
+    else => false
+  }
 }
 
 // Drops PLEASE from each end of a line, along with the pause that parts it from the rest.
