@@ -557,3 +557,29 @@ test "an arrow key doesn't pick a half" {
 
   expect session.hear("head").starts_with("Cook-on-Grimble glides to the cellar.")
 }
+
+test "an order isn't carried out on somebody who wasn't named" {
+  (line, expected) = each(
+    ("colonel b, sneeze at her", "Say who, and at whom"),
+    ("pip b, sneeze at", "Say who, and at whom"),
+    ("give the matches to her, pip b", "Say what, and to whom"),
+    ("pip b, take the keys from her", "Say who and what"),
+  )
+  var session = after_typing(1, "cook b, go to the hall")
+  expect session.hear(line).starts_with(expected) and session.game.turn == 1
+}
+
+test "HER and HIS can still say whose, and AT needn't lead to a person" {
+  (lines, plain) = each(
+    ("grimble b, give her keys to pip b", "grimble b, give the keys to pip b"),
+    ("cook, go to the cellar / her head", "cook h, go to the cellar"),
+    ("pip b, unblock her chimney", "pip b, unblock the chimney"),
+    ("pip b, go to his study", "pip b, go to the study"),
+    ("pip b, sneeze at his aunt / body", "pip b, sneeze at maud b"),
+    ("pip b, sneeze at the pepper", "pip b, sneeze"),
+    ("tell her to sneeze / pip b", "pip b, sneeze"),
+    ("send her to the hall / pip b", "pip b, go to the hall"),
+  )
+  game = after_typing(1, lines).game
+  expect game.turn == 1 and game.house == after_typing(1, plain).game.house
+}
