@@ -180,6 +180,47 @@ test "a line isn't an order if there's no order that does what it says" (
   }
 }
 
+test "a line isn't an order if HER, HIS or nothing stands where the other person should" (
+  one: Mention,
+  task: Task,
+  room: Room,
+  item: Item,
+) {
+  (someone, thing) = (one.words(Household()), "the {item.name}")
+  var deeds = List<Text>()
+  for nobody in ["her", "HIS", ""] {
+    for link in ["at", "to", "on", "with", "from"] {
+      for deed in ["sneeze", "swap heads", "give {thing}", "take {thing}"] {
+        deeds.push("{deed} {link} {nobody}")
+      }
+
+      for verb in ["give", "take"] { deeds.push("{verb} {link} {nobody} {thing}") }
+    }
+  }
+
+  for nobody in ["her", "HIS"] {
+    deeds.extend(["sneeze {nobody}", "give {nobody} {thing}"])
+    for line in [
+      "{someone} and {nobody}, swap",
+      "{nobody} and {someone}, swap",
+      "give {nobody} {thing} {someone}",
+      "give {thing} to {nobody} {one.body.name} b",  // "Her Aunt Maud" would be a name.
+      "{someone}, at {nobody}, sneeze",
+      "{someone}, tell {nobody} to sneeze",
+      "{someone}, send {nobody} to the {room.name}",
+      "{someone}, have {nobody} {scenes.errand(task)}",
+    ] {
+      expect not is_order(line)
+    }
+  }
+
+  for deed in deeds {
+    for line in ["{deed}", "{someone}, {deed}", "tell {someone} to {deed}.", "{deed}, {someone}"] {
+      expect not is_order(line)
+    }
+  }
+}
+
 test "an order keeps everyone that its line names" (one: Mention, another: Mention, item: Item) {
   (someone, other) = (one.words(Household()), another.words(Household()))
   for verb in Verb.all {
