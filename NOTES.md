@@ -55,6 +55,9 @@ Besides those:
   from whoever does.
 - A name with 's straight before a thing ("Cook's keys", or "cooks keys") is never the one who is to
   get it. A gift that names nobody to get it is refused at no cost, without asking which half.
+- HER and HIS say whose before a noun ("her keys", "her head"), and alone are never names. A sneeze at,
+  a gift to or a fetch from somebody who isn't named ("sneeze at her", "sneeze at") is refused at no
+  cost. So is an order that's passed on to her ("Pip, send her to the hall").
 - ASK and LOOK don't ask which half. ASK COOK means her head, and LOOK AT COOK shows both halves.
   "The head on Cook" is whichever head her body has, and LOOK AT COOK-ON-PIP tells only of the head.
 - Hints cost nothing. The hint for the 30th order is the one that earns most, or else GOODBYE.

@@ -54,8 +54,9 @@ table role_after(role: Role, spelling: Str) -> Role {
 type Parts {
   verbs: List<Verb> = [],
   names: List<Name> = [],
-  roles: List<Role> = [],  // One for each name.
-  owners: List<Int> = [],  // Which of the names own a thing, as in COOK'S KEYS.
+  roles: List<Role> = [],    // One for each name.
+  owners: List<Int> = [],    // Which of the names own a thing, as in COOK'S KEYS.
+  unnamed: List<Role> = [],  // Where a name was due and none came, as in SNEEZE AT HER.
   tasks: List<Task> = [],
   rooms: List<Room> = [],
   items: List<Item> = [],
@@ -71,6 +72,9 @@ fn take_apart(line: Str) -> Parts {
     word = vocabulary.meaning(spelling) else fail Puzzle.unknown_word(spelling)
     (previous, following) = (spellings.get(at - 1), spellings.get(at + 1))
     if is_after_name and spelling == "on" { continue }
+
+    is_name_past = word is :item(_) or spelling is "," | "and"
+    if is_name_past and role is :recipient | :source { parts.unnamed.push_unique(role) }
 
     // "Get Cook to bake" and "send Pip up the chimney" are addressed to the object.
     if word is :verb(_) | :task(_) and previous is some("to" | "up") and parts.roles == [:object] {
@@ -108,17 +112,22 @@ fn take_apart(line: Str) -> Parts {
         if previous == "from" { parts.is_from_room = true }
       }
       :item(item) => parts.items.push_unique(item)
+      // In "bake her a cake", it doesn't matter who she is.
+      :unnamed => if parts.tasks.is_empty() { parts.unnamed.push_unique(role) }
       :filler if spelling == "'s" => parts.owners.push(parts.names.size - 1)
       :filler => role = role_after(role, spelling)
     }
 
-    if word is not (:filler | :half(_)) { role = parts.unmarked_role() }
+    if word is not (:filler | :half(_)) or (spelling == "pepper" and role is :recipient | :source) {
+      role = parts.unmarked_role()
+    }
 
     // A name goes on through "head" in "Cook's head on Pip's body".
     is_after_name = word is :person(_)
       or (is_after_name and (spelling == "," or (word is :half(:head) and following == "on")))
   }
 
+  if role is :recipient | :source { parts.unnamed.push_unique(role) }
   if has_misjoined_name(spellings) { fail Puzzle.muddled }
 
   // "Ask Cook to bake" is an order, and "ask Cook about the cake" is a question.
@@ -182,7 +191,7 @@ pub fn parse(line: Str) -> Command {
 
   if parts.draft(verb) is some(draft) {
     if parts.is_question or not parts.has_shape_of(draft.action) { fail Puzzle.muddled }
-    if not parts.is_for_owner(draft) { return :order(draft) }
+    if not parts.is_for_owner(draft) and not parts.needs_unnamed(draft) { return :order(draft) }
   }
 
   match (verb, parts.names[..], parts.tasks.first()) {
@@ -246,6 +255,16 @@ fn Parts.is_for_owner(self, draft: Draft) -> Bool {
     :fetch(_) => draft.actor is not none and @owners.has(0)
     :perform(_) | :go(_) | :sneeze => false
   }
+}
+
+// Whether someone who isn't named has a part in the order. That's all right for the one who is to
+// do it, since the narrator then asks who.
+fn Parts.needs_unnamed(self, draft: Draft) -> Bool {
+  @unnamed.any(role => match (draft.action, role) {
+    (:perform(_) | :go(_), :recipient | :source) => false  // go to THE HALL
+    (:perform(_) | :go(_), _) | (_, :addressed) => draft.actor is not none
+    else => true
+  })
 }
 
 // A draft takes its names in the order they came, which is right only for these shapes of line.

@@ -577,6 +577,7 @@ test "HER and HIS can still say whose, and AT needn't lead to a person" {
     ("pip b, go to his study", "pip b, go to the study"),
     ("pip b, sneeze at his aunt / body", "pip b, sneeze at maud b"),
     ("pip b, sneeze at the pepper", "pip b, sneeze"),
+    ("get pip b to fetch her keys", "pip b, fetch the keys"),
     ("tell her to sneeze / pip b", "pip b, sneeze"),
     ("send her to the hall / pip b", "pip b, go to the hall"),
   )

@@ -36,6 +36,7 @@ pub type Word =
   | task(Task)
   | room(Room)
   | item(Item)
+  | unnamed  // HER or HIS by itself
   | filler
 
 table member_words(head: Head) -> Str {
@@ -46,25 +47,28 @@ table member_words(head: Head) -> Str {
   :pip     => "pip pips boy"
 }
 
-table task_words(task: Task) -> Str {
-  :chimney    => "chimney flue unblock sweep climb"
-  :range      => "range stove oven fire light"
-  :cake       => "cake seed bake"
-  :parrot     => "parrot bird silence hush"
-  :safe       => "safe crack"
-  :still      => "still gin hide"
-  :clock      => "clock mend"
-  :portrait   => "portrait hang"
-  :piano      => "piano empty"
-  :shell      => "shell defuse"
-  :drain      => "drain clear"
-  :boiler     => "boiler bleed"
-  :tea        => "tea pour"
-  :armchair   => "armchair chair free"
-  :deeds      => "deeds produce"
-  :crumpets   => "crumpets crumpet toast"
-  :spectacles => "spectacles glasses ferret rescue"
+// A task's nouns, and its verbs.
+table task_words(task: Task) -> (Str, Str) {
+  :chimney    => ("chimney flue", "unblock sweep climb")
+  :range      => ("range stove oven fire", "light")
+  :cake       => ("cake seed", "bake")
+  :parrot     => ("parrot bird", "silence hush")
+  :safe       => ("safe", "crack")
+  :still      => ("still gin", "hide")
+  :clock      => ("clock", "mend")
+  :portrait   => ("portrait", "hang")
+  :piano      => ("piano", "empty")
+  :shell      => ("shell", "defuse")
+  :drain      => ("drain", "clear")
+  :boiler     => ("boiler", "bleed")
+  :tea        => ("tea", "pour")
+  :armchair   => ("armchair chair", "free")
+  :deeds      => ("deeds", "produce")
+  :crumpets   => ("crumpets crumpet", "toast")
+  :spectacles => ("spectacles glasses ferret", "rescue")
 }
+
+pub fn is_noun_for(task: Task, spelling: Str) -> Bool { task_words(task).0.words().has(spelling) }
 
 table item_words(item: Item) -> Str {
   :handkerchief => "handkerchief hanky hankie"
@@ -79,14 +83,25 @@ const filler = """
   to up what with you , 's
   """
 
+// No typed word has brackets.
+const unnamed = "(somebody)"
+
 fn synonyms() -> List<(Word, Text)> {
-  var all: List<(Word, Text)> = [(:filler, filler), (:person(:they), "they them")]
+  var all: List<(Word, Text)> = [
+    (:filler, filler),
+    (:unnamed, unnamed),
+    (:person(:they), "they them"),
+  ]
   for verb in Verb.all { all.push((:verb(verb), verb.words)) }
   for head in Head.all { all.push((:person(:member(head)), member_words(head))) }
   for half in Half.all { all.push((:half(half), half.words)) }
-  for task in Task.all { all.push((:task(task), task_words(task))) }
   for room in Room.all { all.push((:room(room), room.name)) }
   for item in Item.all { all.push((:item(item), item_words(item))) }
+  for task in Task.all {
+    (nouns, verbs) = task_words(task)
+    all.push((:task(task), "{nouns} {verbs}"))
+  }
+
   all
 }
 
@@ -163,7 +178,12 @@ fn without_please(words: [Str]) -> List<Str> {
 fn significant(words: [Str]) -> List<Text> {
   var kept = List<Text>()
   for at, word in words {
-    if word is not ("s" | "the") { kept.push(word) }
+    if word is "her" | "his" and not begins_with_noun(words[at + 1..]) {
+      kept.push(unnamed)
+    } else if word is not ("s" | "the") {
+      kept.push(word)
+    }
+
     if is_possessive(word) and begins_with_thing(words[at + 1..]) { kept.push("'s") }
   }
 
@@ -177,6 +197,16 @@ fn is_possessive(word: Str) -> Bool {
 
 fn begins_with_thing(words: [Str]) -> Bool {
   words is ["tea", "pot", ..] or (words is [first, ..] and meaning(first) is some(:item(_)))
+}
+
+// Whether HER or HIS before these words would say whose, as in "her keys" and "his aunt".
+fn begins_with_noun(words: [Str]) -> Bool {
+  first = words.first() else return false
+  match meaning(first) {
+    some(:half(_) | :room(_) | :item(_)) => true
+    some(:task(task)) => is_noun_for(task, first)
+    else => first is "aunt" | "auntie" | "butler" | "boy" | "pepper"
+  }
 }
 
 test "no spelling has two meanings" {
