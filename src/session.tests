@@ -584,3 +584,19 @@ test "HER and HIS can still say whose, and AT needn't lead to a person" {
   game = after_typing(1, lines).game
   expect game.turn == 1 and game.house == after_typing(1, plain).game.house
 }
+
+test "two orders on a line aren't carried out as a third" {
+  var session = Session(1)
+  joint = each(".", ";", ",", " and")
+  expect session.hear("cook b, sneeze{joint} maud b, sneeze.") == blank_looks
+  expect session.game.turn == 0
+  _ = session.hear("pip b, go to the kitchen and unblock the chimney")
+  expect session.game.turn == 1 and session.game.house.done == [:chimney]
+}
+
+test "a swap of two people is one order" {
+  var session = Session(1), twin = Session(1)
+  expect session.hear("swap cook b and maud b")
+    == twin.hear("pip-on-cook, sneeze at colonel-on-maud")
+  expect session.game.turn == 1
+}
