@@ -1,7 +1,7 @@
 import ./cast { Head }
 import ./household { Household }
 import ./scenes
-import ./sentences { Mention, Sentence }
+import ./sentences { Deed, Manner, Mention, Sentence }
 
 const cook = Name { person: :member(:cook) }
 const maud = Name { person: :member(:maud) }
@@ -380,4 +380,91 @@ test "a line with an escape character anywhere in it is refused" (
       }
     }
   }
+}
+
+const joints: List<Text> = [". ", "; ", ", ", "! ", " and ", ", and ", " then ", " & ", " / ", " "]
+
+// With so few of each, two drawn orders often have a verb, a task, a room or a thing in common.
+fn few_deeds(task: Task, other: Mention) -> List<Deed> {
+  item = task.tool else :teapot
+  [
+    :perform(task),
+    :go(task.room),
+    :go(:hall),
+    :sneeze,
+    :sneeze_at(other),
+    :give(item, other),
+    :fetch(item),
+    :fetch_from(item, other),
+  ]
+}
+
+test "two orders on a line are refused, unless one is to go to the task that follows" (
+  actors: [Mention; 2],
+  manners: [Manner; 2],
+  task: Task,
+  other: Mention,
+) {
+  for first in few_deeds(task, other) {
+    for second in few_deeds(task, other) {
+      if first == :go(task.room) and second == :perform(task) { continue }
+      one = Sentence { actor: actors[0], deed: first, manner: manners[0] }
+      another = Sentence { actor: actors[1], deed: second, manner: manners[1] }
+      for joint in joints {
+        line = one.line(Household()) + joint + another.line(Household())
+        if line.lower_ascii().words().list().join(" ").contains("pepper and sneeze") {
+          continue  // That's one sneeze.
+        }
+
+        // With no pause and no verb, nothing shows where the second order begins.
+        if joint is " then " | " & " | " / " | " "
+            and another.manner is :terse
+            and second is :perform(_) | :go(_) {
+          expect not is_order(line)
+        } else {
+          expect parse(line) fails :muddled
+        }
+      }
+    }
+  }
+}
+
+test "WAIT, READY, GOODBYE and ASK can't be added to an order" (sentence: Sentence) {
+  firsts: List<Text> = [sentence.line(Household()), "wait", "ready", "goodbye"]
+  for first in firsts {
+    for second in ["wait", "ready", "goodbye", "ask", "ask cook"] {
+      for joint in joints { expect parse(first + joint + second) fails :muddled }
+    }
+  }
+}
+
+test "going to a task's room to do it is one order, for one person" (one: Mention, other: Mention) {
+  task = each(Task.all)
+  (someone, errand) = (one.words(Household()), scenes.errand(task))
+  for place in [task.room.name, task.name] {
+    for joint in [" and ", " to ", ", ", ". "] {
+      going = "{someone}, go to the {place}{joint}"
+      expect parse(going + errand) == parse("{someone}, {errand}")
+      expect parse("{going}{other.words(Household())}, {errand}") fails :muddled
+    }
+  }
+}
+
+test "one order can have more than one verb" {
+  (line, plain) = each(
+    ("get pip to fetch the keys", "pip, fetch the keys"),
+    ("send pip to walk to the hall", "pip, go to the hall"),
+    ("pip, go to the hall, go!", "pip, go to the hall"),
+    ("pip, sniff the pepper and sneeze", "pip, sneeze"),
+    ("pip, sniff and sneeze at cook", "pip, sneeze at cook"),
+    ("pip, sneeze and swap heads with cook", "pip, sneeze at cook"),
+    ("pip, sneeze to swap heads with cook", "pip, sneeze at cook"),
+    ("pip, go to the kitchen and go up the chimney", "pip, chimney"),
+    ("pip, go to the kitchen, climb up and unblock the kitchen chimney", "pip, chimney"),
+    ("pip, unblock the chimney, in the kitchen", "pip, chimney"),
+    ("pip, give the chimney a sweep", "pip, chimney"),
+    ("cook, take the matches to the kitchen and light the range", "cook, range"),
+    ("grimble, give the toffee to the parrot", "grimble, parrot"),
+  )
+  expect parse(line) == parse(plain)
 }
