@@ -44,6 +44,9 @@ Besides those:
 - So that no turn is spent on a guess, a line isn't an order if its names are the wrong way round
   ("sneeze at Pip, Cook"), if it's passed on ("Cook, tell Pip to sneeze"), or if it has a part that
   the order can't use ("Cook, wait", "bake the cake in the cellar", "go from the hall").
+- Two orders on a line get blank looks, whatever joins them, even an unknown word such as THEN. That
+  includes the same order twice, and "fetch the matches and light the range". Going to a task's own
+  room to do it is one order, and so are "sniff the pepper and sneeze" and "sneeze and swap".
 - PLEASE at the start or the end of a command, with or without a comma, changes nothing.
 - A line with a question mark, or with WHAT, IS, DOES, KNOW or ABOUT anywhere in it, is never an order
   or an answer.

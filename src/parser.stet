@@ -1,6 +1,7 @@
 // Turns a line into a command. It knows nothing of the game, so names are left as they were said.
 import ./agenda { Task }
 import ./cast { Body, Item, Room }
+import ./clauses
 import ./vocabulary { Half, Person, Verb }
 
 // A person, and the half of them that's meant, if the player said. The narrator's "Cook-on-Pip" is
@@ -68,6 +69,10 @@ type Parts {
 fn take_apart(line: Str) -> Parts {
   var parts = Parts {}, is_after_name = false, role = Role.addressed
   spellings = vocabulary.spellings(line)
+  parts.is_question = line.contains("?")
+    or spellings.any(word => word is "about" | "what" | "is" | "does" | "know" | "knows")
+  if not parts.is_question and clauses.has_two_orders(spellings) { fail Puzzle.muddled }
+
   for at, spelling in spellings {
     word = vocabulary.meaning(spelling) else fail Puzzle.unknown_word(spelling)
     (previous, following) = (spellings.get(at - 1), spellings.get(at + 1))
@@ -131,8 +136,6 @@ fn take_apart(line: Str) -> Parts {
   if has_misjoined_name(spellings) { fail Puzzle.muddled }
 
   // "Ask Cook to bake" is an order, and "ask Cook about the cake" is a question.
-  parts.is_question = line.contains("?")
-    or spellings.any(word => word is "about" | "what" | "is" | "does" | "know" | "knows")
   is_polite_order = parts.verbs.size > 1
     or (not parts.tasks.is_empty() and not parts.is_question and spellings.first() == "ask")
   if is_polite_order { parts.verbs.retain(verb => verb is not :ask) }
@@ -199,6 +202,7 @@ pub fn parse(line: Str) -> Command {
     (some(:look), [name], _) => :examine(name)
     (some(:look | :ask), [], some(task)) => :explain(task)
     (some(:wait | :ready | :goodbye | :quit), _, _) if says_more => fail Puzzle.muddled
+    (some(:go), [_, _, ..], some(_)) => fail Puzzle.muddled  // One goes, and another does the task.
     (some(bare), _, _) => :bare(bare)
     (none, [name], _) if not has_thing => if parts.is_question {
       :examine(name)

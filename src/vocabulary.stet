@@ -118,7 +118,7 @@ const dictionary = make_dictionary()
 
 pub fn meaning(spelling: Str) -> Word? { dictionary.get(spelling) }
 
-// Each of these would otherwise be read as two people, or as two things.
+// Each of these would otherwise be read as two people, two things or two orders.
 const phrases = [
   ("aunt maud", "maud"),
   ("auntie maud", "maud"),
@@ -126,6 +126,10 @@ const phrases = [
   ("grimble , butler", "grimble"),
   (", on ", "on "),
   ("tea pot", "teapot"),
+  ("sniff and sneeze", "sneeze"),
+  ("sniff pepper and sneeze", "sneeze"),
+  ("sneeze and swap", "swap"),
+  ("sneeze to swap", "swap"),
 ]
 
 // Anything but a letter or a digit parts two words. A pause of any length is spelled ",".
