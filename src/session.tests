@@ -600,3 +600,28 @@ test "a swap of two people is one order" {
     == twin.hear("pip-on-cook, sneeze at colonel-on-maud")
   expect session.game.turn == 1
 }
+
+test "either choice can be picked by a clear name" {
+  (head, body) = ("Cook-on-Grimble glides to the cellar.", "Pip-on-Cook bustles to the cellar.")
+  (answer, expected) = each(
+    ("pip-on-cook", body),
+    ("pip's head on cook's body", body),
+    ("pip h", body),
+    ("the head on grimble's body", head),
+    ("the head, on grimble's body", head),
+    ("grimble b", head),
+  )
+  var session = after_typing(1, "cook, go to the cellar")
+  expect session.hear(answer).starts_with(expected) and session.game.turn == 1
+}
+
+test "another pair's name is no answer, and nor is a name after ASK or LOOK" {
+  (line, expected) = each(
+    ("maud-on-pip", "Aunt Maud's head knows"),
+    ("pip", "Pip's head knows"),
+    ("ask pip-on-cook", "Pip's head knows"),
+    ("look at pip-on-cook", "Pip's head knows"),
+  )
+  var session = after_typing(1, "cook, go to the cellar")
+  expect session.hear(line).starts_with(expected) and session.game.turn == 0
+}

@@ -145,6 +145,11 @@ test "either half of THEM can be chosen, and no other" {
   expect last_reply("{parted} / {lines}").starts_with(expected)
 }
 
+test "either half of THEM can be chosen by the name of the pair that it's now in" {
+  reply = last_reply("{parted} / they go cellar / pip-on-grimble")
+  expect reply.starts_with("Pip-on-Grimble glides to the cellar.") and reply.contains("3:06")
+}
+
 test "THEM says which half only of someone that they have a half of" {
   expect last_reply("{together} / cook, go to the cellar / them")
     .starts_with("Cook-on-Grimble glides to the cellar.")
