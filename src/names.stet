@@ -179,6 +179,22 @@ pub proof fn they_are_as_if_named(house: Household, they: Pair, half: Half, draf
   }
 }
 
+// Whether a name is clear, and is of the pair that now has this half of the one asked about.
+pub spec fn names_choice(
+  house: Household,
+  they: Pair?,
+  asked: Pair,
+  name: Name,
+  half: Half,
+) -> Bool {
+  picks_out(
+    house,
+    they,
+    name,
+    if half is :head { house.body_under(asked.head) } else { asked.body },
+  )
+}
+
 // Whether a name has one of the two halves that the player was asked to choose between.
 pub fn is_answer(they: Pair?, asked: Pair, name: Name) -> Bool {
   claim result

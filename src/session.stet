@@ -10,7 +10,7 @@ import ./page { Page, body_name, head_name, pair_name }
 import ./parser { Command, Draft, Name, Puzzle }
 import ./report
 import ./views
-import ./vocabulary { Verb }
+import ./vocabulary { Half, Verb }
 
 const prologue: Str = embed "prologue.txt"
 const thursday_prologue: Str = embed "thursday_prologue.txt"
@@ -71,6 +71,14 @@ spec fn Session.is_ordered(self, command: Command, order: Order) -> Bool {
     (:bare(:ready), _) => order is :let_in
     (:bare(:goodbye), _) => order is :show_out
     else => false
+  }
+}
+
+// Any clear name for a choice that "Which half?" offers gives just the order that its number does.
+pub proof fn name_is_as_good_as_number(session: Session, name: Name, half: Half, order: Order) {
+  claim if session.pending is some((_, :which_half(asked)))
+      and names.names_choice(session.game.house, session.they, asked, name, half) {
+    session.is_ordered(:name(name), order) == session.is_ordered(:half(half), order)
   }
 }
 

@@ -3,7 +3,7 @@ import ./agenda { Task }
 import ./cast { Body, Fact, Item }
 import ./marks
 import ./scenes
-import ./sentences { Mention, Query, Sentence }
+import ./sentences { Mention, Query, Sentence, Style }
 
 fn Session.hear(edit self, line: Str) -> Text { @reply(line).lines.join(" ") }
 
@@ -624,4 +624,45 @@ test "another pair's name is no answer, and nor is a name after ASK or LOOK" {
   )
   var session = after_typing(1, "cook, go to the cellar")
   expect session.hear(line).starts_with(expected) and session.game.turn == 0
+}
+
+test "any clear name for a choice gets the reply that its number does" (
+  seed: Int,
+  day: Day,
+  first: Sentence,
+  sentence: Sentence,
+) {
+  var session = Session(seed, day)
+  session.insist(first.line(session.game.house))
+  house = copy session.game.house
+  var reply = session.hear(sentence.line(house))
+  for (_, answer) in sentence.questions(house) {
+    for body in Body.all {
+      (head, owner) = (house.head_on(body), body.owner)
+      number = if reply.contains("1. The HEAD, on {owner.title}'s body") {
+        "1"
+      } else if reply.contains("2. The BODY, under {head.title}'s head") {
+        "2"
+      } else {
+        continue
+      }
+
+      var clear: List<Text> = ["the head on {owner.name}", "the head, on {owner.title}'s body"]
+      for style in Style.all {
+        if style is not (:head_owner | :body_owner) {
+          clear.push(Mention { body, style }.words(house))
+        }
+      }
+
+      if session.they == house.pair(body) { clear.push("them") }
+      if session.they?.head == head { clear.push("they h") }
+      for name in clear {
+        var named = copy session, numbered = copy session
+        expect named.hear(name) == numbered.hear(number)
+        expect named.hear("body") == numbered.hear("body")
+      }
+    }
+
+    reply = session.hear(answer)
+  }
 }
