@@ -20,6 +20,7 @@ They hold on the ordinary day and on Thursday.
 14. A hint never sends me to fail when two more orders could pass. From any such moment of tea,
     following the hints passes.
 15. No turn is spent on a half, a person or an order that I didn't name.
+16. Any clear name for a choice that "Which half?" offers does just what that choice's number does.
 
 ## Other rules
 The rules of play that HELP gives are in src/help.txt, and Thursday's in src/thursday_help.txt.
@@ -61,6 +62,8 @@ Besides those:
 - HER and HIS say whose before a noun ("her keys", "her head"), and alone are never names. A sneeze at,
   a gift to or a fetch from somebody who isn't named ("sneeze at her", "sneeze at") is refused at no
   cost. So is an order that's passed on to her ("Pip, send her to the hall").
+- A line that's only a name answers "Which half?" if it's clearly one of the two pairs on offer, by
+  either of that pair's halves. With ASK or LOOK before it, it's no answer.
 - ASK and LOOK don't ask which half. ASK COOK means her head, and LOOK AT COOK shows both halves.
   "The head on Cook" is whichever head her body has, and LOOK AT COOK-ON-PIP tells only of the head.
 - Hints cost nothing. The hint for the 30th order is the one that earns most, or else GOODBYE.
@@ -82,7 +85,8 @@ Besides those:
 - While that head is off that body, an order asks "Which half of Cook-on-Grimble do you mean?". HEAD,
   BODY, COOK'S HEAD and GRIMBLE'S BODY all answer it. THEY H and THEY B say which beforehand, but
   "they head to the hall" doesn't.
-- THEM answers "Who is to do that?". It answers "Which half of Cook?" only if it names a half of her.
+- THEM answers "Who is to do that?". It answers "Which half of Cook?" only if it names a half of her, or
+  clearly names one of the two choices.
 - ASK THEM tells what that head knows. LOOK AT THEM, or THEM alone, then tells of the body that's
   under it now.
 - Hints give names in full.

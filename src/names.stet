@@ -195,8 +195,22 @@ pub spec fn names_choice(
   )
 }
 
+// Whether a name answers "Which half?". One that isn't a clear name for either choice may still be
+// an attempt at one, which is then corrected or asked about in its turn.
+pub fn is_answer(house: Household, they: Pair?, asked: Pair, name: Name) -> Bool {
+  claim result
+    == (has_half_of(they, asked, name)
+      or names_choice(house, they, asked, name, :head)
+      or names_choice(house, they, asked, name, :body))
+
+  if has_half_of(they, asked, name) { return true }
+  body = identify(house, they, name) else return false
+  false_pair(house, they, name) is none
+    and (house.head_on(body) == asked.head or body == asked.body)
+}
+
 // Whether a name has one of the two halves that the player was asked to choose between.
-pub fn is_answer(they: Pair?, asked: Pair, name: Name) -> Bool {
+fn has_half_of(they: Pair?, asked: Pair, name: Name) -> Bool {
   claim result
     == (stands_for(they, name) is some(named) and match name.half {
       some(:head) => named.head == asked.head
@@ -204,7 +218,7 @@ pub fn is_answer(they: Pair?, asked: Pair, name: Name) -> Bool {
       none => named.head == asked.head or named.body == asked.body
     })
 
-  // No other member's name answers "Which half of Cook?", and hers always does.
+  // No other member's name has a half of Cook, and hers always does.
   claim if asked.is_matched() and name.person is :member(member) {
     result == (member == asked.head)
   }

@@ -59,7 +59,7 @@ spec fn Session.is_ordered(self, command: Command, order: Order) -> Bool {
     (:order(draft), _) => names.spells_out(house, @they, draft, order)
     (:name(actor), some((draft, :who))) =>
       names.spells_out(house, @they, Draft { ..draft, actor }, order)
-    (:name(name), some((draft, :which_half(pair)))) => names.is_answer(@they, pair, name)
+    (:name(name), some((draft, :which_half(pair)))) => names.is_answer(house, @they, pair, name)
       and names.spells_out(house, @they, names.with_answer(house, @they, draft, name), order)
     (:half(half), some((draft, :which_half(pair)))) => names.spells_out(
       house,
@@ -124,8 +124,9 @@ pub fn Session.reply(edit self, line: Str) -> Page {
     (:name(actor), some((draft, :who))) => @consider(edit page, Draft { ..draft, actor })
     (:half(half), some((draft, :which_half(pair)))) =>
       @consider(edit page, names.with_answer(@game.house, @they, draft, names.half_of(pair, half)))
-    (:name(name), some((draft, :which_half(pair)))) if names.is_answer(@they, pair, name) =>
-      @consider(edit page, names.with_answer(@game.house, @they, draft, name))
+    (:name(name), some((draft, :which_half(pair))))
+      if names.is_answer(@game.house, @they, pair, name) =>
+        @consider(edit page, names.with_answer(@game.house, @they, draft, name))
     (:half(_), some((draft, :who))) => @consider(edit page, draft)
     (:half(_), none) => page.say("Whose? There are five of those about.")
     (:name(name) | :examine(name), _) => @describe(edit page, name, is_asked: false)

@@ -139,7 +139,7 @@ test "either half of THEM can be chosen, and no other" {
     ("they go cellar / 2", body),
     ("they go cellar / grimble's body", body),
     ("they b go cellar", body),
-    ("they go cellar / cook's body", "Cook's body has"),
+    ("they go cellar / cook's body", head),
     ("they go cellar / grimble's head", "Grimble's head knows"),
   )
   expect last_reply("{parted} / {lines}").starts_with(expected)
