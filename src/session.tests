@@ -103,6 +103,14 @@ test "Cook's keys aren't given to Cook" {
   expect reply.contains("hands the keys to Pip-on-Cook") and reply.contains("3:03")
 }
 
+test "Pip can give Pip's toffee" {
+  var session = Session(1)
+  expect session.hear("pip b, give pip's toffee to grimble b").starts_with(
+    "Maud-on-Pip scampers to the hall. Maud-on-Pip hands the toffee to Cook-on-Grimble."
+  )
+  expect session.game.turn == 1
+}
+
 test "PLEASE doesn't turn an order into a question, or a question into an order" {
   (line, plain) = each(
     ("please ask pip's body to unblock the chimney", "pip's body, unblock the chimney"),
