@@ -674,3 +674,37 @@ test "any clear name for a choice gets the reply that its number does" (
     reply = session.hear(answer)
   }
 }
+
+test "naming a gift's owner changes nothing if that's a half of the giver, and else gets it refused" (
+  seed: Int,
+  day: Day,
+  giver: Mention,
+  receiver: Mention,
+  item: Item,
+) {
+  house = Game(seed, day).house
+  sentence = Sentence { actor: giver, deed: :give(item, receiver), manner: :plain }
+  (someone, other) = (giver.words(house), receiver.words(house))
+  for body in Body.all {
+    for style in Style.all {
+      thing = "{Mention { body, style }.words(house)}'s {item.name}"
+      is_givers = body == giver.body
+        or (style is :head_owner and house.head_on(body) == giver.body.owner)
+        or (style is :body_owner and body.owner == house.head_on(giver.body))
+      for line in ["{someone}, give {thing} to {other}", "tell {someone} to hand {other} {thing}"] {
+        var session = Session(seed, day), twin = Session(seed, day)
+        var reply = session.hear(line), expected = twin.hear(sentence.line(house))
+        for (_, answer) in sentence.questions(house) {
+          if reply != expected { break }
+          (reply, expected) = (session.hear(answer), twin.hear(answer))
+        }
+
+        if is_givers {
+          expect reply == expected
+        } else {
+          expect reply.starts_with("Say what, and to whom") and session.game.turn == 0
+        }
+      }
+    }
+  }
+}
