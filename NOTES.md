@@ -59,6 +59,8 @@ Besides those:
   from whoever does.
 - A name with 's straight before a thing ("Cook's keys", or "cooks keys") is never the one who is to
   get it. A gift that names nobody to get it is refused at no cost, without asking which half.
+- "Pip's body, give Pip's toffee to Cook" does what "give the toffee" would, if the owner is either half
+  of the giver. With any other owner it's refused at no cost, and doesn't change who THEY are.
 - HER and HIS say whose before a noun ("her keys", "her head"), and alone are never names. A sneeze at,
   a gift to or a fetch from somebody who isn't named ("sneeze at her", "sneeze at") is refused at no
   cost. So is an order that's passed on to her ("Pip, send her to the hall").

@@ -14,6 +14,9 @@ pub data NoSuchPair { pair: Pair }
 // The player said THEY before anyone had been given an order.
 pub data NoTheyYet {}
 
+// The player said that a gift belongs to someone other than its giver.
+pub data NotTheGivers {}
+
 // The claims' own account of a name's head and body. It mustn't call `halves`, which it checks.
 spec fn stands_for(they: Pair?, name: Name) -> Pair? {
   if name.person is :member(head) { Pair { head, body: head.own_body } } else { they }
@@ -40,6 +43,16 @@ spec fn is_unclear(house: Household, they: Pair?, given: Name?) -> Bool {
     and name.half is none
     and stands_for(they, name) is some(pair)
     and house.head_on(pair.body) != pair.head
+}
+
+// Whether a name fits this pair, even if it fits another too.
+spec fn fits(house: Household, they: Pair?, name: Name, body: Body) -> Bool {
+  answers_to(house, they, body, name)
+    and if name.on is some(said) {
+      stands_for(they, name)?.head == house.head_on(said)
+    } else {
+      true
+    }
 }
 
 spec fn names_pair(they: Pair?, given: Name?, pair: Pair) -> Bool {
@@ -73,6 +86,11 @@ pub spec fn spells_out(house: Household, they: Pair?, draft: Draft, order: Order
       and (picks_out(house, they, draft.actor, actor)
         or (draft.actor is none and house.holder(item) == actor))
       and picks_out(house, they, draft.target, target)
+      and if (draft.actor, draft.owner) is (some(_), some(owner)) {
+        fits(house, they, owner, actor)
+      } else {
+        true
+      }
     :wait | :let_in | :show_out => false
   }
 }
@@ -109,11 +127,26 @@ pub fn false_pair(house: Household, they: Pair?, name: Name) -> Pair? {
   if house.head_on(body) == head { none } else { Pair { head, body } }
 }
 
-fn identify_or_ask(house: Household, they: Pair?, given: Name?) -> Body {
-  name = given else fail Question.who
+fn real_halves(house: Household, they: Pair?, name: Name) -> Pair {
   meant = halves(they, name) else fail NoTheyYet {}
   if false_pair(house, they, name) is some(pair) { fail NoSuchPair { pair } }
+  meant
+}
+
+fn identify_or_ask(house: Household, they: Pair?, given: Name?) -> Body {
+  name = given else fail Question.who
+  meant = real_halves(house, they, name)
   identify(house, they, name) else fail Question.which_half(meant)
+}
+
+// The one or two pairs that a name could mean.
+fn candidates(house: Household, they: Pair?, name: Name) -> List<Body> {
+  meant = real_halves(house, they, name)
+  if identify(house, they, name) is some(body) {
+    [body]
+  } else {
+    [house.body_under(meant.head), meant.body]
+  }
 }
 
 // Fails with a Question if there's any doubt about who is meant. The actor is asked about first.
@@ -129,16 +162,25 @@ pub fn resolve(house: Household, they: Pair?, draft: Draft) -> Order {
 
   claim if fails NoSuchPair(named) {
     house.head_on(named.pair.body) != named.pair.head
-      and (names_pair(they, draft.actor, named.pair) or names_pair(they, draft.target, named.pair))
+      and (names_pair(they, draft.actor, named.pair)
+        or names_pair(they, draft.target, named.pair)
+        or names_pair(they, draft.owner, named.pair))
   }
 
   claim if fails NoTheyYet(_) {
-    they is none and (draft.actor?.person == :they or draft.target?.person == :they)
+    they is none
+      and (draft.actor?.person == :they
+        or draft.target?.person == :they
+        or draft.owner?.person == :they)
   }
 
-  // No answer about the actor could save this order, so the player isn't asked for one.
+  // No answer about the actor could save these orders, so the player isn't asked for one.
   has_target = draft.action is :sneeze | :give(_) | :fetch(_)
   if they is none and has_target and draft.target?.person == :they { fail NoTheyYet {} }
+  if draft.action is :give(_) and draft.actor is some(giver) and draft.owner is some(owner) {
+    (givers, owners) = (candidates(house, they, giver), candidates(house, they, owner))
+    if not givers.any(body => owners.has(body)) { fail NotTheGivers {} }
+  }
 
   actor = if draft.actor is none
       and draft.action is :give(item)
@@ -172,6 +214,7 @@ pub proof fn they_are_as_if_named(house: Household, they: Pair, half: Half, draf
     ..draft,
     actor: in_full(they, half, draft.actor),
     target: in_full(they, half, draft.target),
+    owner: in_full(they, half, draft.owner),
   }
 
   claim every order: Order {

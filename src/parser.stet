@@ -16,8 +16,9 @@ fn Name.with_half(self, half: Half) -> Name {
 
 pub type Action = perform(Task) | go(Room) | sneeze | give(Item) | fetch(Item)
 
-// An order that may not yet say who is meant. Only a sneeze, a gift or a fetch has a target.
-pub data Draft { action: Action, actor: Name? = none, target: Name? = none }
+// An order that may not yet say who is meant. Only a sneeze, a gift or a fetch has a target. A gift
+// that names its giver may also say whose the thing is, as in "Pip, give PIP'S toffee to Cook".
+pub data Draft { action: Action, actor: Name? = none, target: Name? = none, owner: Name? = none }
 
 pub type Command =
   | order(Draft)
@@ -57,6 +58,7 @@ type Parts {
   names: List<Name> = [],
   roles: List<Role> = [],    // One for each name.
   owners: List<Int> = [],    // Which of the names own a thing, as in COOK'S KEYS.
+  gift_owner: Name? = none,  // This one is taken out of the names.
   unnamed: List<Role> = [],  // Where a name was due and none came, as in SNEEZE AT HER.
   tasks: List<Task> = [],
   rooms: List<Room> = [],
@@ -139,7 +141,20 @@ fn take_apart(line: Str) -> Parts {
   is_polite_order = parts.verbs.size > 1
     or (not parts.tasks.is_empty() and not parts.is_question and spellings.first() == "ask")
   if is_polite_order { parts.verbs.retain(verb => verb is not :ask) }
+  parts.set_gift_owner_apart()
   parts
+}
+
+// With its owner left out, "Pip, give Pip's toffee to Cook" has the shape of any other gift.
+fn Parts.set_gift_owner_apart(edit self) {
+  [at] = @owners[..] else return
+  if @verbs != [:give] or @names.size != 3 or at is not (1 | 2) or @roles.get(at) != :object {
+    return
+  }
+
+  @gift_owner = @names.remove(at)
+  _ = @roles.remove(at)
+  @owners = []
 }
 
 // Whether ON joins three people together, as in "Cook's head on Pip's body on Grimble", or joins
@@ -226,7 +241,7 @@ fn Parts.draft(self, verb: Verb?) -> Draft? {
     some(:sneeze) if @items.is_empty() => @duet(:sneeze)
     some(:give) => {
       gift = try @duet(:give(try @items.first()))
-      if gift.target is none { none } else { gift }
+      if gift.target is none { none } else { Draft { ..gift, owner: @gift_owner } }
     }
     some(:fetch) => @duet(:fetch(try @items.first()))
     else => none

@@ -4,7 +4,7 @@ import ./bickering { Bickering }
 import ./cast { Head, Pair }
 import ./game { Game, Order, Refusal }
 import ./hints
-import ./names { NoSuchPair, NoTheyYet, Question }
+import ./names { NoSuchPair, NoTheyYet, NotTheGivers, Question }
 import ./narrator
 import ./page { Page, body_name, head_name, pair_name }
 import ./parser { Command, Draft, Name, Puzzle }
@@ -17,6 +17,7 @@ const thursday_prologue: Str = embed "thursday_prologue.txt"
 const help: Str = embed "help.txt"
 const thursday_help: Str = embed "thursday_help.txt"
 const invitation = "For the Inspector's return visit, start the game with --thursday."
+const how_to_give = "Say what, and to whom, as in: GIVE THE KEYS TO COOK'S BODY."
 const no_they_yet = "There is no THEY yet. Nobody has had an order, and nobody is volunteering."
 
 pub type Session {
@@ -198,7 +199,7 @@ fn Session.answer_verb(edit self, edit page: Page, verb: Verb) {
     }
     :go => page.say("Say who and where, as in: PIP'S BODY, GO TO THE CELLAR.")
     :sneeze => page.say("Say who, and at whom, as in: COOK'S HEAD, SNEEZE AT PIP'S BODY.")
-    :give => page.say("Say what, and to whom, as in: GIVE THE KEYS TO COOK'S BODY.")
+    :give => page.say(how_to_give)
     :fetch => page.say("Say who and what, as in: COOK'S BODY, FETCH THE MATCHES.")
     :teach =>
       page.say("Nobody here has listened to anybody since 1887. You will have to move the head.")
@@ -230,6 +231,7 @@ fn Session.consider(edit self, edit page: Page, draft: Draft) {
     match doubt {
       NoSuchPair(named) => page.say(correction(named.pair))
       NoTheyYet(_) => page.say(no_they_yet)
+      NotTheGivers(_) => page.say(how_to_give)
       Question(:who) if draft.action is :perform(task) and not @game.house.agenda.has(task) =>
         narrator.refuse(edit page, :not_today(task))
       Question(question) => {

@@ -104,6 +104,12 @@ test "a thing can be taken from THEM, after any lines that cost nothing" {
     .starts_with("Cook-on-Grimble hands the keys to Grimble-on-Colonel.")
 }
 
+test "THEY can give a thing that's said to belong to either half of them" {
+  gift = "they, give {each("cook", "grimble")}'s keys to pip b"
+  expect last_reply(gift).starts_with("There is no THEY yet.")
+  expect last_reply("{together} / {gift}") == last_reply("{together} / give the keys to pip b")
+}
+
 test "THEY can be in the net" {
   lines = "wait / wait / wait / colonel b go study / they, go to the hall"
   expect last_reply(lines, :thursday).starts_with("Grimble-on-Colonel is in the net")
