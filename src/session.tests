@@ -362,6 +362,13 @@ test "the head on a body can be asked what it knows" {
   expect session.hear("ask the head on cook's body").starts_with("Pip's head knows")
 }
 
+test "the head on a whole pair is nobody's name" {
+  var session = Session(1)
+  expect session.hear(each("ask", "look at") + " the head on cook-on-grimble") == blank_looks
+  expect session.hear("ask the head on cook").starts_with("Pip's head knows")
+  expect session.hear("ask cook-on-grimble").starts_with("Cook's head knows")
+}
+
 test "a head is the same head, however it's named" (seed: Int, day: Day, stretches: List<Stretch>) {
   var session = partway(seed, day, stretches)
   for body in Body.all {
