@@ -365,6 +365,27 @@ test "a name with three people in it is refused, wherever it stands" (
   }
 }
 
+test "the head on a pair is refused, wherever it stands" (head: Head, owner: Head, other: Mention) {
+  someone = other.words(Household())
+  for name in [
+    "the head on {head.name}-on-{owner.name}",
+    "the head, on {head.title}, on {owner.title}",
+    "the head on {head.title}'s head on {owner.title}'s body",
+  ] {
+    for line in [
+      "ask {name}",
+      "look at {name}",
+      "what does {name} know?",
+      name,
+      "{name}, sneeze",
+      "{someone}, sneeze at {name}",
+      "give the keys to {name}",
+    ] {
+      expect parse(line) fails :muddled
+    }
+  }
+}
+
 test "a line with an escape character anywhere in it is refused" (
   sentence: Sentence,
   verb: Verb,
