@@ -54,7 +54,8 @@ Besides those:
 - "Cook's head on Pip's body" is one name, like "Cook-on-Pip". In an order, an answer, ASK or LOOK,
   it's refused unless they're together.
 - A name with three or more people in it is refused at no cost. Any three that are joined only by ON
-  count, so "sneeze Maud's body on Pip-on-Cook" is refused too.
+  count, so "sneeze Maud's body on Pip-on-Cook" is refused too. "The head on Cook-on-Pip" gets blank
+  looks wherever it stands, whether or not they're together.
 - "Take the keys from Pip" is refused unless the Pip who's meant has them. "Take the keys" gets them
   from whoever does.
 - A name with 's straight before a thing ("Cook's keys", or "cooks keys") is never the one who is to

@@ -91,6 +91,7 @@ fn take_apart(line: Str) -> Parts {
     match word {
       :person(:member(member)) if is_after_name and previous == "on" => {
         edit name = parts.names[parts.names.size - 1]
+        if name.means_wearer { fail Puzzle.muddled }  // the head on Cook-on-Pip
         name = Name { ..name, half: :head, on: member.own_body }
       }
       :person(person) => {
@@ -106,6 +107,9 @@ fn take_apart(line: Str) -> Parts {
       }
       :half(half) if is_after_name and following != "of" => {
         edit name = parts.names[parts.names.size - 1]
+
+        // the head on Cook's head on Pip's body
+        if name.means_wearer and half is :head and following == "on" { fail Puzzle.muddled }
         if name.on is none { name = name.with_half(half) }
       }
       :half(half) => {

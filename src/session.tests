@@ -411,7 +411,9 @@ test "a pair that doesn't exist gets the same answer as in an order" (
       "the head on {head.name}-on-{body.name}",
     ] {
       expected = session.hear("cook's body, sneeze at {name}")
-      expect expected.ends_with("Do keep up.")
+      expect expected.ends_with(
+        if name.starts_with("the head on") { blank_looks } else { "Do keep up." }
+      )
       for line in [
         "ask {name}",
         "ask {name} about the cake",
