@@ -80,7 +80,8 @@ fn take_apart(line: Str) -> Parts {
     (previous, following) = (spellings.get(at - 1), spellings.get(at + 1))
     if is_after_name and spelling == "on" { continue }
 
-    is_name_past = word is :item(_) or spelling is "," | "and"
+    // In "give the keys to, Pip", he may be the one who's addressed.
+    is_name_past = word is :item(_) or (spelling is "," | "and" and parts.names.is_empty())
     if is_name_past and role is :recipient | :source { parts.unnamed.push_unique(role) }
 
     // "Get Cook to bake" and "send Pip up the chimney" are addressed to the object.

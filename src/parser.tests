@@ -221,6 +221,15 @@ test "a line isn't an order if HER, HIS or nothing stands where the other person
   }
 }
 
+test "a name isn't missing just because it comes a little late" {
+  line = each(
+    "cook, pass on the keys to maud",
+    "cook, hand on her keys to maud",
+    "cook, give the keys to... maud",
+  )
+  expect parse(line) == :order(Draft { action: :give(:keys), actor: cook, target: maud })
+}
+
 test "an order keeps everyone that its line names" (one: Mention, another: Mention, item: Item) {
   (someone, other) = (one.words(Household()), another.words(Household()))
   for verb in Verb.all {

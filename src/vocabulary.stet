@@ -118,7 +118,8 @@ const dictionary = make_dictionary()
 
 pub fn meaning(spelling: Str) -> Word? { dictionary.get(spelling) }
 
-// Each of these would otherwise be read as two people, two things or two orders.
+// Each of these would otherwise be read as two people, two things or two orders, or as lacking a
+// name.
 const phrases = [
   ("aunt maud", "maud"),
   ("auntie maud", "maud"),
@@ -130,6 +131,8 @@ const phrases = [
   ("sniff pepper and sneeze", "sneeze"),
   ("sneeze and swap", "swap"),
   ("sneeze to swap", "swap"),
+  ("hand on ", "hand "),
+  ("pass on ", "pass "),
 ]
 
 // Anything but a letter or a digit parts two words. A pause of any length is spelled ",".
