@@ -21,3 +21,7 @@ grep -q '^CONDEMNED. Two visits' out
 { echo 'pip b, bake'; yes 'them head on to' | head -n 300000 | tr '\n' ' '; printf '\nthey, go to the hall\n'; } | "$PROGRAM" --seed 1 > out
 grep -q '^Say who and where' out
 grep -q '^Maud-on-Pip scampers to the hall' out
+
+# Nor are 5 MB of orders on one line.
+yes 'cook b, sneeze.' | head -n 320000 | tr '\n' ' ' | "$PROGRAM" --seed 1 > out
+grep -q '^Five heads look blank' out
