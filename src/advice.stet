@@ -150,7 +150,6 @@ fn shortcut_to_pass(game: Game) -> Advice? {
     if game.allows(other) { other is :show_out or orders.has(other) }
   }
 
-  prove if game.preview(:show_out) returns some(next) { is_lost_for_one(next) }
   Advice { aim: :scraping_through, order: try best }
 }
 
