@@ -47,7 +47,7 @@ Besides those:
   the order can't use ("Cook, wait", "bake the cake in the cellar", "go from the hall").
 - Two orders on a line get blank looks, whatever joins them, even an unknown word such as THEN. That
   includes the same order twice, and "fetch the matches and light the range". Going to a task's own
-  room to do it is one order, and so are "sniff the pepper and sneeze" and "sneeze and swap".
+  room to do it is one order, and so are "sniff the pepper and sneeze" and "sneeze and swap heads".
 - PLEASE at the start or the end of a command, with or without a comma, changes nothing.
 - A line with a question mark, or with WHAT, IS, DOES, KNOW or ABOUT anywhere in it, is never an order
   or an answer.

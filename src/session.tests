@@ -613,6 +613,7 @@ test "two orders on a line aren't carried out as a third" {
 
 test "a swap of two people is one order" {
   var session = Session(1), twin = Session(1)
+  expect session.hear("pip b, sneeze and swap cook b and maud b") == blank_looks
   expect session.hear("swap cook b and maud b")
     == twin.hear("pip-on-cook, sneeze at colonel-on-maud")
   expect session.game.turn == 1

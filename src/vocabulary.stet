@@ -129,7 +129,8 @@ const phrases = [
   ("tea pot", "teapot"),
   ("sniff and sneeze", "sneeze"),
   ("sniff pepper and sneeze", "sneeze"),
-  ("sneeze and swap", "swap"),
+  ("sneeze and swap heads", "swap"),
+  ("sneeze and swap with", "swap with"),
   ("sneeze to swap", "swap"),
   ("hand on ", "hand "),
   ("pass on ", "pass "),
