@@ -130,6 +130,7 @@ fn take_apart(line: Str) -> Parts {
       :filler => role = role_after(role, spelling)
     }
 
+    // No name is due after "sneeze at the pepper".
     if word is not (:filler | :half(_)) or (spelling == "pepper" and role is :recipient | :source) {
       role = parts.unmarked_role()
     }
