@@ -4,81 +4,85 @@ import ./cast { Body, Fact, Item }
 import ./marks
 import ./scenes
 import ./sentences { Mention, Query, Sentence, Style }
-
-fn Session.hear(edit self, line: Str) -> Text { @reply(line).lines.join(" ") }
+import ./typing { after_typing, follow_hints, hear }
 
 test "an unclear name is asked about, and nothing happens until the answer" {
   var session = Session(1)
-  expect session.hear("cook, go to the parlour").starts_with("Which half of Cook do you mean?")
-  expect session.hear("bdoy").contains("not used in this house")
-  expect session.hear("cook").starts_with("Which half of Cook")
+  expect hear(edit session, "cook, go to the parlour")
+    .starts_with("Which half of Cook do you mean?")
+  expect hear(edit session, "bdoy").contains("not used in this house")
+  expect hear(edit session, "cook").starts_with("Which half of Cook")
   expect session.game.turn == 0
-  _ = session.hear(each("body", "2", "cook's body"))
+  _ = hear(edit session, each("body", "2", "cook's body"))
   expect session.game.turn == 1 and session.game.house.room_of(:cook) == :parlour
 }
 
 test "heading somewhere doesn't say which half" {
   var session = Session(1)
-  expect session.hear("cook, head to the cellar").starts_with("Which half of Cook do you mean?")
-  expect session.hear("body").starts_with("Pip-on-Cook bustles to the cellar.")
+  expect hear(edit session, "cook, head to the cellar")
+    .starts_with("Which half of Cook do you mean?")
+  expect hear(edit session, "body").starts_with("Pip-on-Cook bustles to the cellar.")
 }
 
 test "heading on somewhere doesn't say which half" {
   way = each("head on down to the cellar", "head on up to the cellar", "head on into the cellar")
   var session = Session(1), parted = after_typing(1, "grimble b, sneeze")
-  expect session.hear("cook, {way}").starts_with("Which half of Cook do you mean?")
-  expect session.hear("body").starts_with("Pip-on-Cook bustles to the cellar.")
+  expect hear(edit session, "cook, {way}").starts_with("Which half of Cook do you mean?")
+  expect hear(edit session, "body").starts_with("Pip-on-Cook bustles to the cellar.")
   expect session.game.turn == 1
-  expect parted.hear("they {way}").starts_with("Which half of Cook-on-Grimble do you mean?")
+  expect hear(edit parted, "they {way}").starts_with("Which half of Cook-on-Grimble do you mean?")
 }
 
 test "a head that's said to be on a body does say which half" {
   var session = Session(1)
-  expect session.hear("cook, head on grimble's body, go to the cellar")
+  expect hear(edit session, "cook, head on grimble's body, go to the cellar")
     .starts_with("Cook-on-Grimble glides to the cellar.")
 }
 
 test "a half that's said of one person isn't given to another" {
   var session = Session(1)
-  _ = session.hear(
-    each("pip's head's body, sneeze at maud", "cook's body, head to maud and sneeze")
+  _ = hear(
+    edit session,
+    each("pip's head's body, sneeze at maud", "cook's body, head to maud and sneeze"),
   )
   expect session.game.turn == 0
 }
 
 test "an order to nobody asks who, and then which half" {
   var session = Session(1)
-  expect session.hear("open the safe") == "Who is to do that?"
-  expect session.hear("maud").starts_with("Which half of Aunt Maud")
-  expect session.hear("body").contains("The KNOWLEDGE is missing")
+  expect hear(edit session, "open the safe") == "Who is to do that?"
+  expect hear(edit session, "maud").starts_with("Which half of Aunt Maud")
+  expect hear(edit session, "body").contains("The KNOWLEDGE is missing")
 }
 
 test "an answer that names a pair is taken only if there is such a pair" {
   var session = Session(1)
-  _ = session.hear("cook, sneeze")
-  expect session.hear("cook-on-maud") == "Cook's head isn't on Aunt Maud's body. Do keep up."
+  _ = hear(edit session, "cook, sneeze")
+  expect hear(edit session, "cook-on-maud") == "Cook's head isn't on Aunt Maud's body. Do keep up."
   expect session.game.turn == 0
-  _ = session.hear("cook, sneeze")
-  expect session.hear("cook-on-grimble").starts_with("Cook-on-Grimble takes a long, dutiful sniff.")
+  _ = hear(edit session, "cook, sneeze")
+  expect hear(edit session, "cook-on-grimble")
+    .starts_with("Cook-on-Grimble takes a long, dutiful sniff.")
 }
 
 test "a question in return isn't taken for an answer" {
   var session = Session(1)
-  _ = session.hear("cook, sneeze")
-  _ = session.hear(each("what is cook's head?", "what is the body?"))
+  _ = hear(edit session, "cook, sneeze")
+  _ = hear(edit session, each("what is cook's head?", "what is the body?"))
   expect session.game.turn == 0
 }
 
 test "a question costs nothing, even if it doesn't begin as one" {
   var session = Session(1)
-  _ = session.hear(
+  _ = hear(
+    edit session,
     each(
       "cook's body, what is in the cellar?",
       "ask pip's body what is up the chimney",
       "cook's body knows to sneeze",
       "wait, what?",
       "ready?",
-    )
+    ),
   )
   expect session.game.turn == 0
 }
@@ -90,22 +94,23 @@ test "a thing is taken only from the one who was named" {
     ("cook-on-maud", "Cook's head isn't on Aunt Maud's body. Do keep up."),
   )
   var session = Session(1)
-  expect session.hear("cook's body, take the keys from {source}").starts_with(expected)
+  expect hear(edit session, "cook's body, take the keys from {source}").starts_with(expected)
   expect session.game.turn == 0
 }
 
 test "Cook's keys aren't given to Cook" {
   var session = Session(1)
   line = each("give cook's keys", "grimble's body, give cook's keys", "give cook's body's keys")
-  expect session.hear(line).starts_with("Say what, and to whom")
-  expect session.hear("look").contains("3:00") and session.game.house.holder(:keys) == :grimble
-  reply = session.hear("give cook's body the keys")
+  expect hear(edit session, line).starts_with("Say what, and to whom")
+  expect hear(edit session, "look").contains("3:00")
+    and session.game.house.holder(:keys) == :grimble
+  reply = hear(edit session, "give cook's body the keys")
   expect reply.contains("hands the keys to Pip-on-Cook") and reply.contains("3:03")
 }
 
 test "Pip can give Pip's toffee" {
   var session = Session(1)
-  expect session.hear("pip b, give pip's toffee to grimble b").starts_with(
+  expect hear(edit session, "pip b, give pip's toffee to grimble b").starts_with(
     "Maud-on-Pip scampers to the hall. Maud-on-Pip hands the toffee to Cook-on-Grimble."
   )
   expect session.game.turn == 1
@@ -118,19 +123,19 @@ test "PLEASE doesn't turn an order into a question, or a question into an order"
     ("please ask cook about the cake", "ask cook"),
   )
   var session = Session(1), twin = Session(1)
-  expect session.hear(line) == twin.hear(plain) and session.game.turn == twin.game.turn
+  expect hear(edit session, line) == hear(edit twin, plain) and session.game.turn == twin.game.turn
 }
 
 test "a name with three people in it is refused" {
   var session = Session(1)
   line = each("cook on pip on grimble, sneeze", "maud's body, sneeze at cook on pip on grimble")
-  expect session.hear(line).starts_with("Five heads look blank.")
-  expect session.hear("look").contains("3:00")
+  expect hear(edit session, line).starts_with("Five heads look blank.")
+  expect hear(edit session, "look").contains("3:00")
 }
 
 test "another command drops the question" {
   var session = Session(1)
-  for line in ["cook, sneeze", "list", "head"] { _ = session.hear(line) }
+  for line in ["cook, sneeze", "list", "head"] { _ = hear(edit session, line) }
   expect session.game.turn == 0
 }
 
@@ -180,30 +185,12 @@ test "any babble gets a reply that fits the screen" (
 
 test "any text gets a reply that's safe to print" (line: Text) {
   var session = Session(1)
-  expect not session.hear(line).char_list().any(char => char.is_unsafe_to_print())
-}
-
-// Types what each hint says until the game is over, and returns the last reply.
-fn Session.follow_hints(edit self) -> Text {
-  var last_reply = ""
-  while not @is_over() {
-    suggestion = @reply("hint").lines.last() else panic("a hint isn't empty")
-    last_reply = @hear(suggestion)
-  }
-
-  last_reply
+  expect not session.reply(line).lines.join(" ").chars.any(char => char.is_unsafe_to_print())
 }
 
 test "typing what the hints say plays a whole game" {
   var session = Session(1)
-  expect session.follow_hints().contains("A MODEL HOUSEHOLD")
-}
-
-// A slash parts the lines that have been typed.
-fn after_typing(seed: Int, lines: Str, day: Day = :ordinary) -> Session {
-  var session = Session(seed, day)
-  for line in lines.split('/') { _ = session.reply(line) }
-  session
+  expect follow_hints(edit session).ending.contains("A MODEL HOUSEHOLD")
 }
 
 test "the pair that was last given an order is remembered as it then was" {
@@ -241,10 +228,10 @@ test "hints don't turn a pass into a failure" {
       + "colonel b cake / ready / wait / wait / colonel b armchair / grimble b fetch keys / "
       + "grimble b deeds / cook b crumpets / pip b spectacles / grimble b go study",
   )
-  expect session.hear("look").contains("4:24") and marks.total(session.game) == 60
+  expect hear(edit session, "look").contains("4:24") and marks.total(session.game) == 60
   expect session.reply("hint").lines
     == ["The rest isn't worth the time that's left. Try:", "  GOODBYE"]
-  expect session.follow_hints().contains("PASSED")
+  expect follow_hints(edit session).ending.contains("PASSED")
 }
 
 test "a hint doesn't give up on a game that two orders would pass" {
@@ -256,37 +243,37 @@ test "a hint doesn't give up on a game that two orders would pass" {
       + "cook b range / pip spectacles / colonel armchair / grimble deeds / cook b sneeze maud b",
     :thursday,
   )
-  expect session.hear("look").contains("4:15") and marks.total(session.game) == 59
-  expect not session.hear("hint").contains("GOODBYE")
-  expect session.follow_hints().contains("PASSED")
+  expect hear(edit session, "look").contains("4:15") and marks.total(session.game) == 59
+  expect not hear(edit session, "hint").contains("GOODBYE")
+  expect follow_hints(edit session).ending.contains("PASSED")
 }
 
 test "hints make something of a tea that nothing is ready for" {
   (lines, least) = each(("ready / wait / wait / wait / wait", 8), ("ready", 21))
   var session = after_typing(1, lines)
-  _ = session.follow_hints()
+  _ = follow_hints(edit session)
   expect marks.total(session.game) >= least
 }
 
 test "the safe says who has learned the combination, wherever that head goes" {
   var session =
     after_typing(1, "grimble b fetch toffee / grimble b parrot" + each("", " / grimble b sneeze"))
-  text = session.hear(each("look at the safe", "ask about the safe"))
+  text = hear(edit session, each("look at the safe", "ask about the safe"))
   expect text.contains("Cook's head knows the combination") and not text.contains("forgotten")
 }
 
 test "the new chores aren't the ordinary day's" {
   errand = scenes.errand(each(Task.clock, :portrait, :piano, :shell, :drain, :boiler))
   var session = Session(1)
-  expect session.hear(each("pip b, ", "") + errand).ends_with("is not on today's list.")
-  expect session.pending is none and session.hear("look").contains("3:00")
-  expect not session.hear("list").contains(errand)
-  expect session.hear("ask about {errand}").starts_with("That has been seen to")
+  expect hear(edit session, each("pip b, ", "") + errand).ends_with("is not on today's list.")
+  expect session.pending is none and hear(edit session, "look").contains("3:00")
+  expect not hear(edit session, "list").contains(errand)
+  expect hear(edit session, "ask about {errand}").starts_with("That has been seen to")
 }
 
 test "on the ordinary day, ASK gives none of the new secrets" {
   var session = Session(1)
-  expect session.hear("ask")
+  expect hear(edit session, "ask")
     == [
       "Aunt Maud's head knows what is stuffed up the chimney and how to pour for a Government man.",
       "The Colonel's head knows how to light a fire in a monsoon and how to get a field gun out of a bog.",
@@ -338,7 +325,7 @@ test "ASK and LOOK tell of the named person's own halves, wherever those are" (
       ("look at {name}'s body", false, true),
       ("{name}", true, true),
     ] {
-      text = session.hear(line).lower_ascii()
+      text = hear(edit session, line).lower_ascii()
       title = head.title.lower_ascii()
       expect text.contains("{title}'s head knows") == tells_of_head
       expect text.contains("{title}'s body has {body.ability.need}") == tells_of_body
@@ -354,26 +341,27 @@ test "ASK and LOOK tell of the named person's own halves, wherever those are" (
     }
   }
 
-  expect session.hear("ask") == Head.all.map(head => session.hear("ask {head.name}")).join(" ")
+  expect hear(edit session, "ask")
+    == Head.all.map(head => hear(edit session, "ask {head.name}")).join(" ")
 }
 
 test "the head on a body can be asked what it knows" {
   var session = Session(1)
-  expect session.hear("ask the head on cook's body").starts_with("Pip's head knows")
+  expect hear(edit session, "ask the head on cook's body").starts_with("Pip's head knows")
 }
 
 test "the head on a whole pair is nobody's name" {
   var session = Session(1)
-  expect session.hear(each("ask", "look at") + " the head on cook-on-grimble") == blank_looks
-  expect session.hear("ask the head on cook").starts_with("Pip's head knows")
-  expect session.hear("ask cook-on-grimble").starts_with("Cook's head knows")
+  expect hear(edit session, each("ask", "look at") + " the head on cook-on-grimble") == blank_looks
+  expect hear(edit session, "ask the head on cook").starts_with("Pip's head knows")
+  expect hear(edit session, "ask cook-on-grimble").starts_with("Cook's head knows")
 }
 
 test "a head is the same head, however it's named" (seed: Int, day: Day, stretches: List<Stretch>) {
   var session = partway(seed, day, stretches)
   for body in Body.all {
     (head, owner) = (session.game.house.head_on(body), body.owner)
-    expected = session.hear("ask {head.name}'s head")
+    expected = hear(edit session, "ask {head.name}'s head")
     for name in [
       "the head of {head.title}",
       "{head.title}'s head on {owner.title}'s body",
@@ -382,7 +370,7 @@ test "a head is the same head, however it's named" (seed: Int, day: Day, stretch
       "the head of {owner.title}'s body",
     ] {
       for line in ["ask {name}", "look at {name}", "what does {name} know?", name] {
-        expect session.hear(line) == expected
+        expect hear(edit session, line) == expected
       }
     }
   }
@@ -390,9 +378,9 @@ test "a head is the same head, however it's named" (seed: Int, day: Day, stretch
 
 test "ASK and LOOK don't take a pair on trust" {
   var session = Session(1)
-  expect session.hear(each("ask cook-on-pip", "look at cook-on-pip"))
+  expect hear(edit session, each("ask cook-on-pip", "look at cook-on-pip"))
     == "Cook's head isn't on Pip's body. Do keep up."
-  expect session.hear("ask cook-on-grimble").starts_with("Cook's head knows")
+  expect hear(edit session, "ask cook-on-grimble").starts_with("Cook's head knows")
 }
 
 test "a pair that doesn't exist gets the same answer as in an order" (
@@ -410,7 +398,7 @@ test "a pair that doesn't exist gets the same answer as in an order" (
       "the head of {head.title} on {body.owner.title}",
       "the head on {head.name}-on-{body.name}",
     ] {
-      expected = session.hear("cook's body, sneeze at {name}")
+      expected = hear(edit session, "cook's body, sneeze at {name}")
       expect expected.ends_with(
         if name.starts_with("the head on") { blank_looks } else { "Do keep up." }
       )
@@ -421,7 +409,7 @@ test "a pair that doesn't exist gets the same answer as in an order" (
         "who is {name}?",
         name,
       ] {
-        expect session.hear(line) == expected
+        expect hear(edit session, line) == expected
       }
     }
   }
@@ -440,7 +428,7 @@ test "what HELP says takes no time takes none" {
     ("quit", "You slip out"),
   )
   var session = Session(1)
-  expect session.hear(line).contains(expected)
+  expect hear(edit session, line).contains(expected)
   expect session.game.turn == 0 and session.game.house == Game(1).house
 }
 
@@ -496,14 +484,14 @@ test "THEM gets the reply that the full name would, after asking which half if t
     var lines: List<Text> = [sentence.line(house).lower_ascii()], reply = "", expected = ""
     for (_, answer) in sentence.questions(house) { lines.push(answer) }
     for line in lines {
-      reply = session.hear(line.replace(full_name, "them"))
-      expected = twin.hear(line)
+      reply = hear(edit session, line.replace(full_name, "them"))
+      expected = hear(edit twin, line)
     }
 
     if house.pair(meant) != they {
       for _ in 0..lines.sum(line => line.count(full_name)) {
         expect reply.starts_with("Which half of {pair_name(they)} do you mean?")
-        reply = session.hear(if usage.means_head { "head" } else { "body" })
+        reply = hear(edit session, if usage.means_head { "head" } else { "body" })
       }
     }
 
@@ -512,10 +500,10 @@ test "THEM gets the reply that the full name would, after asking which half if t
     if sentence.needless_chore(house) is none { they = house.pair(sentence.actor.body) }
     if session.is_over() { break }
 
-    secrets = twin.hear("ask {they.head.name}")
-    physique = twin.hear("look at {twin.game.house.body_under(they.head).name}'s body")
-    expect session.hear("ask them") == secrets
-    expect session.hear("look at them") == "{secrets} {physique}"
+    secrets = hear(edit twin, "ask {they.head.name}")
+    physique = hear(edit twin, "look at {twin.game.house.body_under(they.head).name}'s body")
+    expect hear(edit session, "ask them") == secrets
+    expect hear(edit session, "look at them") == "{secrets} {physique}"
   }
 }
 
@@ -566,13 +554,13 @@ const blank_looks = "Five heads look blank. One plain order at a time, please, o
 
 test "an arrow key doesn't pick a half" {
   var session = Session(1)
-  expect session.hear("cook\u{1b}[B, go to the cellar") == blank_looks
-  _ = session.hear("cook, go to the cellar")
+  expect hear(edit session, "cook\u{1b}[B, go to the cellar") == blank_looks
+  _ = hear(edit session, "cook, go to the cellar")
   for keys in ["\u{1b}[B\u{1b}[A", "\u{1b}[B", "\u{1b}[H"] {
-    expect session.hear(keys) == blank_looks and session.game.turn == 0
+    expect hear(edit session, keys) == blank_looks and session.game.turn == 0
   }
 
-  expect session.hear("head").starts_with("Cook-on-Grimble glides to the cellar.")
+  expect hear(edit session, "head").starts_with("Cook-on-Grimble glides to the cellar.")
 }
 
 test "an order isn't carried out on somebody who wasn't named" {
@@ -583,7 +571,7 @@ test "an order isn't carried out on somebody who wasn't named" {
     ("pip b, take the keys from her", "Say who and what"),
   )
   var session = after_typing(1, "cook b, go to the hall")
-  expect session.hear(line).starts_with(expected) and session.game.turn == 1
+  expect hear(edit session, line).starts_with(expected) and session.game.turn == 1
 }
 
 test "HER and HIS can still say whose, and AT needn't lead to a person" {
@@ -605,17 +593,17 @@ test "HER and HIS can still say whose, and AT needn't lead to a person" {
 test "two orders on a line aren't carried out as a third" {
   var session = Session(1)
   joint = each(".", ";", ",", " and")
-  expect session.hear("cook b, sneeze{joint} maud b, sneeze.") == blank_looks
+  expect hear(edit session, "cook b, sneeze{joint} maud b, sneeze.") == blank_looks
   expect session.game.turn == 0
-  _ = session.hear("pip b, go to the kitchen and unblock the chimney")
+  _ = hear(edit session, "pip b, go to the kitchen and unblock the chimney")
   expect session.game.turn == 1 and session.game.house.done == [:chimney]
 }
 
 test "a swap of two people is one order" {
   var session = Session(1), twin = Session(1)
-  expect session.hear("pip b, sneeze and swap cook b and maud b") == blank_looks
-  expect session.hear("swap cook b and maud b")
-    == twin.hear("pip-on-cook, sneeze at colonel-on-maud")
+  expect hear(edit session, "pip b, sneeze and swap cook b and maud b") == blank_looks
+  expect hear(edit session, "swap cook b and maud b")
+    == hear(edit twin, "pip-on-cook, sneeze at colonel-on-maud")
   expect session.game.turn == 1
 }
 
@@ -630,7 +618,7 @@ test "either choice can be picked by a clear name" {
     ("grimble b", head),
   )
   var session = after_typing(1, "cook, go to the cellar")
-  expect session.hear(answer).starts_with(expected) and session.game.turn == 1
+  expect hear(edit session, answer).starts_with(expected) and session.game.turn == 1
 }
 
 test "another pair's name is no answer, and nor is a name after ASK or LOOK" {
@@ -641,7 +629,7 @@ test "another pair's name is no answer, and nor is a name after ASK or LOOK" {
     ("look at pip-on-cook", "Pip's head knows"),
   )
   var session = after_typing(1, "cook, go to the cellar")
-  expect session.hear(line).starts_with(expected) and session.game.turn == 0
+  expect hear(edit session, line).starts_with(expected) and session.game.turn == 0
 }
 
 test "any clear name for a choice gets the reply that its number does" (
@@ -653,7 +641,7 @@ test "any clear name for a choice gets the reply that its number does" (
   var session = Session(seed, day)
   session.insist(first.line(session.game.house))
   house = copy session.game.house
-  var reply = session.hear(sentence.line(house))
+  var reply = hear(edit session, sentence.line(house))
   for (_, answer) in sentence.questions(house) {
     for body in Body.all {
       (head, owner) = (house.head_on(body), body.owner)
@@ -676,12 +664,12 @@ test "any clear name for a choice gets the reply that its number does" (
       if session.they?.head == head { clear.push("they h") }
       for name in clear {
         var named = copy session, numbered = copy session
-        expect named.hear(name) == numbered.hear(number)
-        expect named.hear("body") == numbered.hear("body")
+        expect hear(edit named, name) == hear(edit numbered, number)
+        expect hear(edit named, "body") == hear(edit numbered, "body")
       }
     }
 
-    reply = session.hear(answer)
+    reply = hear(edit session, answer)
   }
 }
 
@@ -703,10 +691,10 @@ test "naming a gift's owner changes nothing if that's a half of the giver, and e
         or (style is :body_owner and body.owner == house.head_on(giver.body))
       for line in ["{someone}, give {thing} to {other}", "tell {someone} to hand {other} {thing}"] {
         var session = Session(seed, day), twin = Session(seed, day)
-        var reply = session.hear(line), expected = twin.hear(sentence.line(house))
+        var reply = hear(edit session, line), expected = hear(edit twin, sentence.line(house))
         for (_, answer) in sentence.questions(house) {
           if reply != expected { break }
-          (reply, expected) = (session.hear(answer), twin.hear(answer))
+          (reply, expected) = (hear(edit session, answer), hear(edit twin, answer))
         }
 
         if is_givers {

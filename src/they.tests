@@ -1,16 +1,6 @@
 // THEY and THEM as a player meets them, in typed lines.
 import ./agenda { Day }
-import ./session { Session }
-
-// The reply to the last of these lines, which a slash parts, with --seed 1.
-fn last_reply(lines: Str, day: Day = :ordinary) -> Text {
-  var session = Session(1, day), reply = ""
-  for line in lines.split('/') {
-    reply = session.reply(line).lines.join(" ").words().list().join(" ")
-  }
-
-  reply
-}
+import ./typing { last_reply }
 
 test "THEY are the one whose order was refused" {
   refused = "colonel, hide the still / body"
@@ -45,7 +35,7 @@ test "a gift with no giver makes THEY the one who had the thing" {
   )
   reply = last_reply("{gift} / they, go to the kitchen")
   expect reply.starts_with("Grimble-on-Colonel marches to the kitchen.")
-  expect reply.contains("Pip Cook (heatproof) hall") and reply.contains("3:09")
+  expect reply.contains("Pip      Cook (heatproof)  hall") and reply.contains("3:09")
 }
 
 test "THEY outlast the lines that order nobody" {
@@ -131,7 +121,7 @@ test "once a sneeze has parted THEM, an order asks which half" {
     "they, sneeze / them",
   )
   expect last_reply("{parted} / {line}")
-    == "Which half of Cook-on-Grimble do you mean? 1. The HEAD, on Cook's body, in the kitchen "
+    == "Which half of Cook-on-Grimble do you mean?   1. The HEAD, on Cook's body, in the kitchen   "
       + "2. The BODY, under Pip's head, in the hall"
   expect last_reply("{parted} / {line} / look").contains("3:03")
 }
@@ -163,6 +153,6 @@ test "THEM says which half only of someone that they have a half of" {
 }
 
 test "HELP shows THEY on either day, and a hint still gives the name" {
-  expect last_reply("help", each(Day.all)).contains("THEY, FETCH THE KEYS THEY or THEM is")
+  expect last_reply("help", each(Day.all)).contains("THEY, FETCH THE KEYS        THEY or THEM is")
   expect last_reply("pip b, bake the cake / hint").ends_with("PIP'S BODY, UNBLOCK THE CHIMNEY")
 }
