@@ -1,5 +1,8 @@
+import ./marks
 import ./names
 import ./parser
+import ./session { Session, game_of }
+import ./typing { after_typing, follow_hints, hear }
 
 test "an order that's put into words reads back as the same order" (
   sneezers: List<Body>,
@@ -46,4 +49,44 @@ test "on Thursday, a hint may be to dodge the net, or to wait" {
   }
 
   expect is_given
+}
+
+test "typing what the hints say plays a whole game" {
+  var session = Session(1)
+  expect follow_hints(edit session).ending.contains("A MODEL HOUSEHOLD")
+}
+
+test "hints don't turn a pass into a failure" {
+  var session = after_typing(
+    6,
+    "pip b chimney / colonel b fetch keys / colonel b sneeze cook b / cook b fetch matches / "
+      + "cook b range / maud b sneeze colonel b / colonel b go parlour / cook b sneeze colonel b / "
+      + "colonel b cake / ready / wait / wait / colonel b armchair / grimble b fetch keys / "
+      + "grimble b deeds / cook b crumpets / pip b spectacles / grimble b go study",
+  )
+  expect hear(edit session, "look").contains("4:24") and marks.total(game_of(session)) == 60
+  expect session.reply("hint").lines
+    == ["The rest isn't worth the time that's left. Try:", "  GOODBYE"]
+  expect follow_hints(edit session).ending.contains("PASSED")
+}
+
+test "a hint doesn't give up on a game that two orders would pass" {
+  var session = after_typing(
+    38,
+    "wait / ".repeat(12)
+      + "pip b sneeze maud b / maud b shell / grimble b fetch toffee / grimble b parrot / "
+      + "grimble b sneeze maud b / maud b safe / grimble b sneeze cook b / cook b fetch matches / "
+      + "cook b range / pip spectacles / colonel armchair / grimble deeds / cook b sneeze maud b",
+    :thursday,
+  )
+  expect hear(edit session, "look").contains("4:15") and marks.total(game_of(session)) == 59
+  expect not hear(edit session, "hint").contains("GOODBYE")
+  expect follow_hints(edit session).ending.contains("PASSED")
+}
+
+test "hints make something of a tea that nothing is ready for" {
+  (lines, least) = each(("ready / wait / wait / wait / wait", 8), ("ready", 21))
+  var session = after_typing(1, lines)
+  _ = follow_hints(edit session)
+  expect marks.total(game_of(session)) >= least
 }

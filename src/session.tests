@@ -1,10 +1,13 @@
 import ./afternoons { Stretch }
 import ./agenda { Task }
 import ./cast { Body, Fact, Item }
-import ./marks
 import ./scenes
 import ./sentences { Mention, Query, Sentence, Style }
-import ./typing { after_typing, follow_hints, hear }
+import ./typing { after_typing, hear }
+
+// A session keeps these to itself, so other modules' tests see them through here.
+pub fn game_of(session: Session) -> read Game { session.game }
+pub fn they_of(session: Session) -> Pair? { session.they }
 
 test "an unclear name is asked about, and nothing happens until the answer" {
   var session = Session(1)
@@ -186,73 +189,6 @@ test "any babble gets a reply that fits the screen" (
 test "any text gets a reply that's safe to print" (line: Text) {
   var session = Session(1)
   expect not session.reply(line).lines.join(" ").chars.any(char => char.is_unsafe_to_print())
-}
-
-test "typing what the hints say plays a whole game" {
-  var session = Session(1)
-  expect follow_hints(edit session).ending.contains("A MODEL HOUSEHOLD")
-}
-
-test "the pair that was last given an order is remembered as it then was" {
-  lines = each(
-    "grimble b, go to the study",
-    "grimble b, go to the hall",
-    "grimble b, clear the drain",
-    "grimble b, sneeze at pip b",
-    "give the keys to pip b",
-    "sneeze at pip / cook / head / body",
-  )
-  session = after_typing(1, each("", "maud b, bake the cake / ") + lines)
-  expect session.they == Pair { head: :cook, body: :grimble }
-}
-
-test "nothing but a settled order to somebody changes who is remembered" {
-  lines = each(
-    "wait / wait / ready / ready / goodbye",
-    "look / list / ask / hint / help / bless / quit",
-    "ask pip / look at pip / pip b / look at the safe / pip b, go",
-    "pip b, xyzzy / pip b, sneeze?",
-    "cook-on-pip, sneeze / pip b, sneeze at cook-on-pip",
-    "pip, sneeze / pip b, sneeze at cook / give the toffee to cook",
-    "bake the cake / give the teapot to pip b / clear the drain",
-  )
-  before = each("", "grimble b, go to the study", "maud b, bake the cake")
-  expect after_typing(1, "{before} / {lines}").they == after_typing(1, before).they
-}
-
-test "hints don't turn a pass into a failure" {
-  var session = after_typing(
-    6,
-    "pip b chimney / colonel b fetch keys / colonel b sneeze cook b / cook b fetch matches / "
-      + "cook b range / maud b sneeze colonel b / colonel b go parlour / cook b sneeze colonel b / "
-      + "colonel b cake / ready / wait / wait / colonel b armchair / grimble b fetch keys / "
-      + "grimble b deeds / cook b crumpets / pip b spectacles / grimble b go study",
-  )
-  expect hear(edit session, "look").contains("4:24") and marks.total(session.game) == 60
-  expect session.reply("hint").lines
-    == ["The rest isn't worth the time that's left. Try:", "  GOODBYE"]
-  expect follow_hints(edit session).ending.contains("PASSED")
-}
-
-test "a hint doesn't give up on a game that two orders would pass" {
-  var session = after_typing(
-    38,
-    "wait / ".repeat(12)
-      + "pip b sneeze maud b / maud b shell / grimble b fetch toffee / grimble b parrot / "
-      + "grimble b sneeze maud b / maud b safe / grimble b sneeze cook b / cook b fetch matches / "
-      + "cook b range / pip spectacles / colonel armchair / grimble deeds / cook b sneeze maud b",
-    :thursday,
-  )
-  expect hear(edit session, "look").contains("4:15") and marks.total(session.game) == 59
-  expect not hear(edit session, "hint").contains("GOODBYE")
-  expect follow_hints(edit session).ending.contains("PASSED")
-}
-
-test "hints make something of a tea that nothing is ready for" {
-  (lines, least) = each(("ready / wait / wait / wait / wait", 8), ("ready", 21))
-  var session = after_typing(1, lines)
-  _ = follow_hints(edit session)
-  expect marks.total(session.game) >= least
 }
 
 test "the safe says who has learned the combination, wherever that head goes" {
@@ -456,54 +392,6 @@ test "a drawn line gets just the questions that it needs, and then does what it 
 
     expect reply.lines == expected.lines
     expect session.game.house == twin.game.house and session.game.turn == twin.game.turn
-  }
-}
-
-// Where THEM is put in a sentence, and which half the player means if they've come apart.
-data Usage { is_actor: Bool, is_target: Bool, means_head: Bool }
-
-test "THEM gets the reply that the full name would, after asking which half if they're apart" (
-  seed: Int,
-  day: Day,
-  first: Body,
-  said: List<(Sentence, Usage)>,
-) {
-  // The twin hears every name in full, and `they` is the test's own record of who is meant.
-  opening = "{first.name} b, go to the hall"
-  var session = after_typing(seed, opening, day), twin = after_typing(seed, opening, day)
-  var they = Game(seed, day).house.pair(first)
-  for (drawn, usage) in said {
-    house = twin.game.house
-    meant = if usage.means_head { house.body_under(they.head) } else { they.body }
-    full_name = "{house.head_on(meant).name}-on-{meant.name}"
-    sentence = drawn.recast(
-      if usage.is_actor { meant } else { none },
-      if usage.is_target { meant } else { none },
-    )
-
-    var lines: List<Text> = [sentence.line(house).lower_ascii()], reply = "", expected = ""
-    for (_, answer) in sentence.questions(house) { lines.push(answer) }
-    for line in lines {
-      reply = hear(edit session, line.replace(full_name, "them"))
-      expected = hear(edit twin, line)
-    }
-
-    if house.pair(meant) != they {
-      for _ in 0..lines.sum(line => line.count(full_name)) {
-        expect reply.starts_with("Which half of {pair_name(they)} do you mean?")
-        reply = hear(edit session, if usage.means_head { "head" } else { "body" })
-      }
-    }
-
-    expect reply == expected
-    expect session.game.house == twin.game.house and session.game.turn == twin.game.turn
-    if sentence.needless_chore(house) is none { they = house.pair(sentence.actor.body) }
-    if session.is_over() { break }
-
-    secrets = hear(edit twin, "ask {they.head.name}")
-    physique = hear(edit twin, "look at {twin.game.house.body_under(they.head).name}'s body")
-    expect hear(edit session, "ask them") == secrets
-    expect hear(edit session, "look at them") == "{secrets} {physique}"
   }
 }
 

@@ -1,6 +1,11 @@
 // THEY and THEM as a player meets them, in typed lines.
 import ./agenda { Day }
-import ./typing { last_reply }
+import ./cast { Body, Pair }
+import ./game { Game }
+import ./page { pair_name }
+import ./sentences { Sentence }
+import ./session { game_of, they_of }
+import ./typing { after_typing, hear, last_reply }
 
 test "THEY are the one whose order was refused" {
   refused = "colonel, hide the still / body"
@@ -155,4 +160,80 @@ test "THEM says which half only of someone that they have a half of" {
 test "HELP shows THEY on either day, and a hint still gives the name" {
   expect last_reply("help", each(Day.all)).contains("THEY, FETCH THE KEYS        THEY or THEM is")
   expect last_reply("pip b, bake the cake / hint").ends_with("PIP'S BODY, UNBLOCK THE CHIMNEY")
+}
+
+test "the pair that was last given an order is remembered as it then was" {
+  lines = each(
+    "grimble b, go to the study",
+    "grimble b, go to the hall",
+    "grimble b, clear the drain",
+    "grimble b, sneeze at pip b",
+    "give the keys to pip b",
+    "sneeze at pip / cook / head / body",
+  )
+  session = after_typing(1, each("", "maud b, bake the cake / ") + lines)
+  expect they_of(session) == Pair { head: :cook, body: :grimble }
+}
+
+test "nothing but a settled order to somebody changes who is remembered" {
+  lines = each(
+    "wait / wait / ready / ready / goodbye",
+    "look / list / ask / hint / help / bless / quit",
+    "ask pip / look at pip / pip b / look at the safe / pip b, go",
+    "pip b, xyzzy / pip b, sneeze?",
+    "cook-on-pip, sneeze / pip b, sneeze at cook-on-pip",
+    "pip, sneeze / pip b, sneeze at cook / give the toffee to cook",
+    "bake the cake / give the teapot to pip b / clear the drain",
+  )
+  before = each("", "grimble b, go to the study", "maud b, bake the cake")
+  expect they_of(after_typing(1, "{before} / {lines}")) == they_of(after_typing(1, before))
+}
+
+// Where THEM is put in a sentence, and which half the player means if they've come apart.
+data Usage { is_actor: Bool, is_target: Bool, means_head: Bool }
+
+test "THEM gets the reply that the full name would, after asking which half if they're apart" (
+  seed: Int,
+  day: Day,
+  first: Body,
+  said: List<(Sentence, Usage)>,
+) {
+  // The twin hears every name in full, and `they` is the test's own record of who is meant.
+  opening = "{first.name} b, go to the hall"
+  var session = after_typing(seed, opening, day), twin = after_typing(seed, opening, day)
+  var they = Game(seed, day).house.pair(first)
+  for (drawn, usage) in said {
+    house = game_of(twin).house
+    meant = if usage.means_head { house.body_under(they.head) } else { they.body }
+    full_name = "{house.head_on(meant).name}-on-{meant.name}"
+    sentence = drawn.recast(
+      if usage.is_actor { meant } else { none },
+      if usage.is_target { meant } else { none },
+    )
+
+    var lines: List<Text> = [sentence.line(house).lower_ascii()], reply = "", expected = ""
+    for (_, answer) in sentence.questions(house) { lines.push(answer) }
+    for line in lines {
+      reply = hear(edit session, line.replace(full_name, "them"))
+      expected = hear(edit twin, line)
+    }
+
+    if house.pair(meant) != they {
+      for _ in 0..lines.sum(line => line.count(full_name)) {
+        expect reply.starts_with("Which half of {pair_name(they)} do you mean?")
+        reply = hear(edit session, if usage.means_head { "head" } else { "body" })
+      }
+    }
+
+    expect reply == expected
+    expect game_of(session).house == game_of(twin).house
+      and game_of(session).turn == game_of(twin).turn
+    if sentence.needless_chore(house) is none { they = house.pair(sentence.actor.body) }
+    if session.is_over() { break }
+
+    secrets = hear(edit twin, "ask {they.head.name}")
+    physique = hear(edit twin, "look at {game_of(twin).house.body_under(they.head).name}'s body")
+    expect hear(edit session, "ask them") == secrets
+    expect hear(edit session, "look at them") == "{secrets} {physique}"
+  }
 }
