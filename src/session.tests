@@ -3,21 +3,23 @@ import ./agenda { Task }
 import ./cast { Body, Fact, Item }
 import ./scenes
 import ./sentences { Mention, Query, Sentence, Style }
-import ./typing { after_typing, hear }
+import ./typing { after_typing, blank_looks, hear }
 
 // A session keeps these to itself, so other modules' tests see them through here.
 pub fn game_of(session: Session) -> read Game { session.game }
 pub fn they_of(session: Session) -> Pair? { session.they }
 
-test "an unclear name is asked about, and nothing happens until the answer" {
-  var session = Session(1)
-  expect hear(edit session, "cook, go to the parlour")
-    .starts_with("Which half of Cook do you mean?")
-  expect hear(edit session, "bdoy").contains("not used in this house")
-  expect hear(edit session, "cook").starts_with("Which half of Cook")
-  expect session.game.turn == 0
-  _ = hear(edit session, each("body", "2", "cook's body"))
-  expect session.game.turn == 1 and session.game.house.room_of(:cook) == :parlour
+// A conversation that begins partway through a drawn game.
+pub fn partway(seed: Int, day: Day, stretches: [Stretch]) -> Session {
+  Session { game: afternoons.unfinished(seed, day, stretches) }
+}
+
+// Says the line, and answers whatever the narrator asks about it.
+pub fn insist(edit session: Session, line: Str) {
+  _ = session.reply(line)
+  while session.pending is some((_, question)) {
+    _ = session.reply(if question is :who { "cook's body" } else { "body" })
+  }
 }
 
 test "heading somewhere doesn't say which half" {
@@ -51,30 +53,6 @@ test "a half that's said of one person isn't given to another" {
   expect session.game.turn == 0
 }
 
-test "an order to nobody asks who, and then which half" {
-  var session = Session(1)
-  expect hear(edit session, "open the safe") == "Who is to do that?"
-  expect hear(edit session, "maud").starts_with("Which half of Aunt Maud")
-  expect hear(edit session, "body").contains("The KNOWLEDGE is missing")
-}
-
-test "an answer that names a pair is taken only if there is such a pair" {
-  var session = Session(1)
-  _ = hear(edit session, "cook, sneeze")
-  expect hear(edit session, "cook-on-maud") == "Cook's head isn't on Aunt Maud's body. Do keep up."
-  expect session.game.turn == 0
-  _ = hear(edit session, "cook, sneeze")
-  expect hear(edit session, "cook-on-grimble")
-    .starts_with("Cook-on-Grimble takes a long, dutiful sniff.")
-}
-
-test "a question in return isn't taken for an answer" {
-  var session = Session(1)
-  _ = hear(edit session, "cook, sneeze")
-  _ = hear(edit session, each("what is cook's head?", "what is the body?"))
-  expect session.game.turn == 0
-}
-
 test "a question costs nothing, even if it doesn't begin as one" {
   var session = Session(1)
   _ = hear(
@@ -88,35 +66,6 @@ test "a question costs nothing, even if it doesn't begin as one" {
     ),
   )
   expect session.game.turn == 0
-}
-
-test "a thing is taken only from the one who was named" {
-  (source, expected) = each(
-    ("pip", "Which half of Pip do you mean?"),
-    ("pip's body", "Maud-on-Pip tries every pocket, and finds no keys."),
-    ("cook-on-maud", "Cook's head isn't on Aunt Maud's body. Do keep up."),
-  )
-  var session = Session(1)
-  expect hear(edit session, "cook's body, take the keys from {source}").starts_with(expected)
-  expect session.game.turn == 0
-}
-
-test "Cook's keys aren't given to Cook" {
-  var session = Session(1)
-  line = each("give cook's keys", "grimble's body, give cook's keys", "give cook's body's keys")
-  expect hear(edit session, line).starts_with("Say what, and to whom")
-  expect hear(edit session, "look").contains("3:00")
-    and session.game.house.holder(:keys) == :grimble
-  reply = hear(edit session, "give cook's body the keys")
-  expect reply.contains("hands the keys to Pip-on-Cook") and reply.contains("3:03")
-}
-
-test "Pip can give Pip's toffee" {
-  var session = Session(1)
-  expect hear(edit session, "pip b, give pip's toffee to grimble b").starts_with(
-    "Maud-on-Pip scampers to the hall. Maud-on-Pip hands the toffee to Cook-on-Grimble."
-  )
-  expect session.game.turn == 1
 }
 
 test "PLEASE doesn't turn an order into a question, or a question into an order" {
@@ -134,12 +83,6 @@ test "a name with three people in it is refused" {
   line = each("cook on pip on grimble, sneeze", "maud's body, sneeze at cook on pip on grimble")
   expect hear(edit session, line).starts_with("Five heads look blank.")
   expect hear(edit session, "look").contains("3:00")
-}
-
-test "another command drops the question" {
-  var session = Session(1)
-  for line in ["cook, sneeze", "list", "head"] { _ = hear(edit session, line) }
-  expect session.game.turn == 0
 }
 
 test "each task can be ordered in the words of the list" {
@@ -217,30 +160,6 @@ test "on the ordinary day, ASK gives none of the new secrets" {
       "Cook's head knows the recipe for seed cake, the recipe for crumpets and the one word that shocks the parrot.",
       "Pip's head knows the one word that shocks the parrot and where the ferret takes things.",
     ].join(" ")
-}
-
-// A conversation that begins partway through a drawn game.
-fn partway(seed: Int, day: Day, stretches: [Stretch]) -> Session {
-  Session { game: afternoons.unfinished(seed, day, stretches) }
-}
-
-test "\"Which half?\" says where each half really is" (
-  seed: Int,
-  day: Day,
-  stretches: List<Stretch>,
-) {
-  var session = partway(seed, day, stretches)
-  house = session.game.house
-  for carrier in Body.all {
-    member = house.head_on(carrier)
-    if member == carrier.owner { continue }
-    wearer = house.head_on(member.own_body)
-    expect session.reply("{member.name}, sneeze").lines == [
-      "Which half of {member.title} do you mean?",
-      "  1. The HEAD, on {carrier.owner.title}'s body, in the {house.room_of(carrier).name}",
-      "  2. The BODY, under {wearer.title}'s head, in the {house.room_of(member.own_body).name}",
-    ]
-  }
 }
 
 test "ASK and LOOK tell of the named person's own halves, wherever those are" (
@@ -395,14 +314,6 @@ test "a drawn line gets just the questions that it needs, and then does what it 
   }
 }
 
-// Says the line, and answers whatever the narrator asks about it.
-fn Session.insist(edit self, line: Str) {
-  _ = @reply(line)
-  while @pending is some((_, question)) {
-    _ = @reply(if question is :who { "cook's body" } else { "body" })
-  }
-}
-
 test "no order is carried out once it's made into a question" (
   seed: Int,
   day: Day,
@@ -413,7 +324,7 @@ test "no order is carried out once it's made into a question" (
   house = Game(seed, day).house
   for line in [sentence.line(house), "wait", "ready", "quit"] {
     var session = Session(seed, day)
-    session.insist(query.put_into(line, place))
+    insist(edit session, query.put_into(line, place))
     expect session.game.turn == 0 and not session.is_over()
   }
 }
@@ -436,19 +347,6 @@ test "a roundabout line does what it says, or else nothing" (
 
     expect session.game.turn == 0 or reply.lines == expected.lines
   }
-}
-
-const blank_looks = "Five heads look blank. One plain order at a time, please, or try HELP."
-
-test "an arrow key doesn't pick a half" {
-  var session = Session(1)
-  expect hear(edit session, "cook\u{1b}[B, go to the cellar") == blank_looks
-  _ = hear(edit session, "cook, go to the cellar")
-  for keys in ["\u{1b}[B\u{1b}[A", "\u{1b}[B", "\u{1b}[H"] {
-    expect hear(edit session, keys) == blank_looks and session.game.turn == 0
-  }
-
-  expect hear(edit session, "head").starts_with("Cook-on-Grimble glides to the cellar.")
 }
 
 test "an order isn't carried out on somebody who wasn't named" {
@@ -493,104 +391,4 @@ test "a swap of two people is one order" {
   expect hear(edit session, "swap cook b and maud b")
     == hear(edit twin, "pip-on-cook, sneeze at colonel-on-maud")
   expect session.game.turn == 1
-}
-
-test "either choice can be picked by a clear name" {
-  (head, body) = ("Cook-on-Grimble glides to the cellar.", "Pip-on-Cook bustles to the cellar.")
-  (answer, expected) = each(
-    ("pip-on-cook", body),
-    ("pip's head on cook's body", body),
-    ("pip h", body),
-    ("the head on grimble's body", head),
-    ("the head, on grimble's body", head),
-    ("grimble b", head),
-  )
-  var session = after_typing(1, "cook, go to the cellar")
-  expect hear(edit session, answer).starts_with(expected) and session.game.turn == 1
-}
-
-test "another pair's name is no answer, and nor is a name after ASK or LOOK" {
-  (line, expected) = each(
-    ("maud-on-pip", "Aunt Maud's head knows"),
-    ("pip", "Pip's head knows"),
-    ("ask pip-on-cook", "Pip's head knows"),
-    ("look at pip-on-cook", "Pip's head knows"),
-  )
-  var session = after_typing(1, "cook, go to the cellar")
-  expect hear(edit session, line).starts_with(expected) and session.game.turn == 0
-}
-
-test "any clear name for a choice gets the reply that its number does" (
-  seed: Int,
-  day: Day,
-  first: Sentence,
-  sentence: Sentence,
-) {
-  var session = Session(seed, day)
-  session.insist(first.line(session.game.house))
-  house = copy session.game.house
-  var reply = hear(edit session, sentence.line(house))
-  for (_, answer) in sentence.questions(house) {
-    for body in Body.all {
-      (head, owner) = (house.head_on(body), body.owner)
-      number = if reply.contains("1. The HEAD, on {owner.title}'s body") {
-        "1"
-      } else if reply.contains("2. The BODY, under {head.title}'s head") {
-        "2"
-      } else {
-        continue
-      }
-
-      var clear: List<Text> = ["the head on {owner.name}", "the head, on {owner.title}'s body"]
-      for style in Style.all {
-        if style is not (:head_owner | :body_owner) {
-          clear.push(Mention { body, style }.words(house))
-        }
-      }
-
-      if session.they == house.pair(body) { clear.push("them") }
-      if session.they?.head == head { clear.push("they h") }
-      for name in clear {
-        var named = copy session, numbered = copy session
-        expect hear(edit named, name) == hear(edit numbered, number)
-        expect hear(edit named, "body") == hear(edit numbered, "body")
-      }
-    }
-
-    reply = hear(edit session, answer)
-  }
-}
-
-test "naming a gift's owner changes nothing if that's a half of the giver, and else gets it refused" (
-  seed: Int,
-  day: Day,
-  giver: Mention,
-  receiver: Mention,
-  item: Item,
-) {
-  house = Game(seed, day).house
-  sentence = Sentence { actor: giver, deed: :give(item, receiver), manner: :plain }
-  (someone, other) = (giver.words(house), receiver.words(house))
-  for body in Body.all {
-    for style in Style.all {
-      thing = "{Mention { body, style }.words(house)}'s {item.name}"
-      is_givers = body == giver.body
-        or (style is :head_owner and house.head_on(body) == giver.body.owner)
-        or (style is :body_owner and body.owner == house.head_on(giver.body))
-      for line in ["{someone}, give {thing} to {other}", "tell {someone} to hand {other} {thing}"] {
-        var session = Session(seed, day), twin = Session(seed, day)
-        var reply = hear(edit session, line), expected = hear(edit twin, sentence.line(house))
-        for (_, answer) in sentence.questions(house) {
-          if reply != expected { break }
-          (reply, expected) = (hear(edit session, answer), hear(edit twin, answer))
-        }
-
-        if is_givers {
-          expect reply == expected
-        } else {
-          expect reply.starts_with("Say what, and to whom") and session.game.turn == 0
-        }
-      }
-    }
-  }
 }

@@ -37,3 +37,5 @@ pub fn follow_hints(edit session: Session) -> Hinted {
 
   played
 }
+
+pub const blank_looks = "Five heads look blank. One plain order at a time, please, or try HELP."
