@@ -103,7 +103,7 @@ test "a task needs the thing that its story mentions" {
   ]
 }
 
-test "each of the new chores has its room, its one head and its body" {
+test "each of Thursday's extra chores has its room, its one head and its body" {
   (task, room, head, ability) = each(
     (Task.clock, Room.hall, Head.pip, "nimble"),
     (Task.portrait, Room.parlour, Head.maud, "tall"),

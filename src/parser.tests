@@ -498,3 +498,8 @@ test "one order can have more than one verb" {
   )
   expect parse(line) == parse(plain)
 }
+
+test "each task can be ordered in the words of the list" {
+  task = each(Task.all)
+  expect parse(scenes.errand(task)) == :order(Draft { action: :perform(task) })
+}
