@@ -4,7 +4,7 @@ import ./agenda { Day }
 import ./cast { Body }
 import ./sentences { Mention, Sentence, Style }
 import ./session { Session, game_of, insist, partway, they_of }
-import ./typing { after_typing, blank_looks, hear }
+import ./typing { after_typing, blank_looks, clock, hear }
 
 test "an unclear name is asked about, and nothing happens until the answer" {
   var session = Session(1)
@@ -22,6 +22,28 @@ test "an order to nobody asks who, and then which half" {
   expect hear(edit session, "open the safe") == "Who is to do that?"
   expect hear(edit session, "maud").starts_with("Which half of Aunt Maud")
   expect hear(edit session, "body").contains("The KNOWLEDGE is missing")
+}
+
+test "a giver and a receiver are asked about in turn" {
+  var session = Session(1)
+  expect hear(edit session, "cook, give the keys to pip").starts_with("Which half of Cook do you")
+  expect hear(edit session, "grimble b").starts_with("Which half of Pip do you mean?")
+  expect hear(edit session, "cook b").starts_with(
+    "Cook-on-Grimble glides to the kitchen. Cook-on-Grimble hands the keys to Pip-on-Cook."
+  )
+  expect clock(session) == "3:03"
+}
+
+test "a half by itself names nobody, and leaves \"Who is to do that?\" open" {
+  var session = Session(1)
+  expect hear(edit session, "head") == "Whose? There are five of those about."
+  expect hear(edit session, "bless you").starts_with("\"Thank you,\" say five heads.")
+  expect hear(edit session, "cook, teach pip to bake")
+    .starts_with("Nobody here has listened to anybody since 1887.")
+  expect hear(edit session, "sneeze") == "Who is to do that?"
+  expect hear(edit session, "body") == "Who is to do that?" and clock(session) == "3:00"
+  expect hear(edit session, "pip b").starts_with("Maud-on-Pip takes a long, dutiful sniff.")
+  expect clock(session) == "3:03"
 }
 
 test "\"Which half?\" says where each half really is" (

@@ -4,7 +4,7 @@ import ./cast { Body, Item }
 import ./game { Game }
 import ./sentences { Mention, Sentence, Style }
 import ./session { Session, game_of }
-import ./typing { hear }
+import ./typing { clock, hear }
 
 test "a thing is taken only from the one who was named" {
   (source, expected) = each(
@@ -33,6 +33,24 @@ test "Pip can give Pip's toffee" {
     "Maud-on-Pip scampers to the hall. Maud-on-Pip hands the toffee to Cook-on-Grimble."
   )
   expect game_of(session).turn == 1
+}
+
+test "a thing can be passed on" {
+  var session = Session(1)
+  expect hear(edit session, "pip b, pass the toffee on to cook b").starts_with(
+    "Maud-on-Pip scampers to the kitchen. Maud-on-Pip hands the toffee to Pip-on-Cook."
+  )
+  expect clock(session) == "3:03"
+}
+
+test "an order that's refused for the thing's owner costs nothing, and makes nobody THEY" {
+  var session = Session(1)
+  expect hear(edit session, "pip b, give grimble's keys to cook b")
+    .starts_with("Say what, and to whom")
+  expect hear(edit session, "pip b, take grimble's keys from grimble b")
+    .starts_with("Say who and what")
+  expect hear(edit session, "they, sneeze").starts_with("There is no THEY yet.")
+  expect clock(session) == "3:00"
 }
 
 test "naming a gift's owner changes nothing if that's a half of the giver, and else gets it refused" (

@@ -2,7 +2,7 @@ import ./marks
 import ./names
 import ./parser
 import ./session { Session, game_of }
-import ./typing { after_typing, follow_hints, hear }
+import ./typing { Hinted, after_typing, follow_hints, hear }
 
 test "an order that's put into words reads back as the same order" (
   sneezers: List<Body>,
@@ -53,7 +53,33 @@ test "on Thursday, a hint may be to dodge the net, or to wait" {
 
 test "typing what the hints say plays a whole game" {
   var session = Session(1)
-  expect follow_hints(edit session).ending.contains("A MODEL HOUSEHOLD")
+  Hinted { hints, ending } = follow_hints(edit session)
+  expect hints.get("3:36")
+    == "Aunt Maud's head ought to be on its own shoulders. Try: PIP'S BODY, SNEEZE AT MAUD'S BODY"
+  expect hints.get("4:03")
+    == "Cook's head is about to sneeze during tea. Try: COOK, FETCH THE HANDKERCHIEF"
+  expect hints.size == 23 and marks.total(game_of(session)) == 100
+  expect ending.contains("A MODEL HOUSEHOLD")
+}
+
+test "Thursday's hints send for the handkerchief too" {
+  var session = Session(1, :thursday)
+  hints = follow_hints(edit session).hints
+  expect hints.get("4:15")
+    == "The Colonel's head is about to sneeze during tea. Try: COLONEL, FETCH THE HANDKERCHIEF"
+  expect hints.size == 25 and marks.total(game_of(session)) == 97
+}
+
+test "hints scrape a pass after a late start" {
+  var session = after_typing(38, "wait / ".repeat(12), :thursday)
+  hints = follow_hints(edit session).hints
+  expect hints.get("4:15")
+    == "Time is short, but this order and one more would pass. Try: "
+      + "MAUD, GIVE THE HANDKERCHIEF TO COOK"
+  expect hints.get("4:18")?.ends_with("POUR THE TEA") == true
+  expect hints.get("4:21")?.ends_with("MAKE THE CRUMPETS") == true
+  expect hints.get("4:24")?.ends_with("GOODBYE") == true
+  expect marks.total(game_of(session)) == 69
 }
 
 test "hints don't turn a pass into a failure" {

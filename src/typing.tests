@@ -22,17 +22,25 @@ pub fn last_reply(lines: Str, day: Day = :ordinary) -> Text {
   hear(edit session, lines)
 }
 
-// Each hint that was followed, as one line, and the reply to the last order.
-pub data Hinted { hints: List<Text> = [], ending: Text = "" }
+// The time on the board, such as "3:00".
+pub fn clock(take session: Session) -> Text {
+  board = session.reply("look").lines
+  line = board.first_where(each => each.contains(" until ")) else panic("the board has a clock")
+  line.cut(',').0
+}
+
+// Each hint that was followed, by the time that it was given, and the reply to the last order.
+pub data Hinted { hints: Map<Text, Text> = Map(), ending: Text = "" }
 
 // Types what each hint says until the game is over.
 pub fn follow_hints(edit session: Session) -> Hinted {
   var played = Hinted {}
   while not session.is_over() {
+    time = clock(session)
+    expect not played.hints.has(time) and played.hints.size < 30
     hint = session.reply("hint").lines
-    played.hints.push(hint.map(line => line.trim()).join(" "))
+    played.hints[time] = hint.map(line => line.trim()).join(" ")
     played.ending = hear(edit session, hint.last() else panic("a hint isn't empty"))
-    expect played.hints.size <= 30
   }
 
   played

@@ -1,6 +1,6 @@
 // Typed lines that could be misread, and what comes of each.
 import ./session { Session, game_of }
-import ./typing { after_typing, blank_looks, hear }
+import ./typing { after_typing, blank_looks, clock, hear }
 
 test "heading somewhere doesn't say which half" {
   var session = Session(1)
@@ -100,6 +100,12 @@ test "two orders on a line aren't carried out as a third" {
   expect game_of(session).turn == 0
   _ = hear(edit session, "pip b, go to the kitchen and unblock the chimney")
   expect game_of(session).turn == 1 and game_of(session).house.done == [:chimney]
+}
+
+test "going to the cellar to hide the gin still is one order" {
+  var session = after_typing(1, "colonel b, fetch the keys")
+  _ = hear(edit session, "colonel b, go to the cellar and hide the gin still")
+  expect game_of(session).house.done == [:still] and clock(session) == "3:06"
 }
 
 test "a swap of two people is one order" {
