@@ -2,7 +2,7 @@
 // begins at each verb, as well as at each pause or AND.
 import ./agenda { Task }
 import ./cast { Room }
-import ./vocabulary { Verb }
+import ./vocabulary { Verb, Word }
 
 type Clause {
   verb: Verb? = none,
@@ -22,9 +22,9 @@ type Deed =
   | perform(Task)   // unblock the chimney
   | other           // sneeze, or fetch the matches
 
-pub fn has_two_orders(spellings: [Text]) -> Bool {
+pub fn has_two_orders(words: [Word]) -> Bool {
   var deeds = List<Deed>()
-  for clause in split(spellings) {
+  for clause in split(words) {
     if clause.verb is some(:teach | :look | :list | :hint | :help | :bless | :quit) { return false }
 
     // ASK may lead up to an order, but can't follow one.
@@ -49,27 +49,28 @@ fn is_one_order(first: Deed, second: Deed) -> Bool {
 }
 
 // An unknown word, such as THEN, is passed over.
-fn split(spellings: [Text]) -> List<Clause> {
+fn split(words: [Word]) -> List<Clause> {
   var clauses = List<Clause>(), clause = Clause {}
-  for spelling in spellings {
-    word = vocabulary.meaning(spelling) else continue
+  for word in words {
+    if word is :unknown(_) { continue }
     begins_clause = match word {
-      :verb(_) => true
-      :task(task) => not vocabulary.is_noun_for(task, spelling)
+      :verb(_) | :task_verb(_) | :small(:pause | :and_ | :weak_verb) => true
       :room(_) => clause.room is not none
-      else => spelling is "," | "and" | "have" | "make" | "open" | "tell"
+      else => false
     }
 
     if begins_clause { clauses.push(replace(edit clause, Clause {})) }
     match word {
       :verb(verb) => clause.verb = verb
-      :task(task) => (clause.task, clause.has_task_noun) = (task, not begins_clause)
+      :task_noun(task) => (clause.task, clause.has_task_noun) = (task, true)
+      :task_verb(task) => clause.task = task
       :room(room) => clause.room = room
       :item(_) => clause.has_item = true
-      else => if spelling is "in" | "from" { clause.says_where = true }
+      :small(:in_ | :from) => clause.says_where = true
+      else => {}
     }
 
-    clause.ends_in_to = spelling == "to"
+    clause.ends_in_to = word is :small(:to)
   }
 
   clauses + [clause]

@@ -2,7 +2,8 @@
 import ./agenda { Task }
 import ./cast { Body, Item, Room }
 import ./clauses
-import ./vocabulary { Half, Person, Verb }
+import ./lexer
+import ./vocabulary { Half, Person, Small, Verb, Word }
 
 // A person, and the half of them that's meant, if the player said. The narrator's "Cook-on-Pip" is
 // Cook's head, with the body that it's said to be `on`. "The head on Pip" goes by Pip's body, but
@@ -43,14 +44,14 @@ type Role =
   | source     // take the keys from COOK
 
 // How a small word changes the role of the next name.
-table role_after(role: Role, spelling: Str) -> Role {
-  :addressed or :partner | "at" or "to" or "on" or "with" or "from" => :aside
-  :aside                 | "and"                                    => :partner
-  :object                | ","                                      => :called
-  :object or :called     | "at" or "to" or "on" or "with"           => :recipient
-  :object or :called     | "from"                                   => :source
-  :recipient             | "from"                                   => :source
-  _                      | _                                        => role
+table role_after(role: Role, small: Small) -> Role {
+  :addressed or :partner | :at or :to or :on or :with_ or :from => :aside
+  :aside                 | :and_                                => :partner
+  :object                | :pause                               => :called
+  :object or :called     | :at or :to or :on or :with_          => :recipient
+  :object or :called     | :from                                => :source
+  :recipient             | :from                                => :source
+  _                      | _                                    => role
 }
 
 type Parts {
@@ -68,49 +69,48 @@ type Parts {
   is_question: Bool = false,
 }
 
-fn take_apart(line: Str) -> Parts {
+fn take_apart(typed: Str) -> Parts {
   var parts = Parts {}, is_after_name = false, role = Role.addressed
-  spellings = vocabulary.spellings(line)
-  parts.is_question = line.contains("?")
-    or spellings.any(word => word is "about" | "what" | "is" | "does" | "know" | "knows")
-  if not parts.is_question and clauses.has_two_orders(spellings) { fail Puzzle.muddled }
+  line = lexer.read_line(typed)
+  words = line.words
+  parts.is_question = line.is_question
+  if not parts.is_question and clauses.has_two_orders(words) { fail Puzzle.muddled }
 
-  for at, spelling in spellings {
-    word = vocabulary.meaning(spelling) else fail Puzzle.unknown_word(spelling)
-    (previous, following) = (spellings.get(at - 1), spellings.get(at + 1))
-    if is_after_name and spelling == "on" { continue }
+  for at, word in words {
+    (previous, following) = (words.get(at - 1), words.get(at + 1))
+    if is_after_name and word is :small(:on) { continue }
 
     // In "give the keys to, Pip", he may be the one who's addressed.
-    is_name_past = word is :item(_) or (spelling is "," | "and" and parts.names.is_empty())
+    is_name_past = word is :item(_) or (word is :small(:pause | :and_) and parts.names.is_empty())
     if is_name_past and role is :recipient | :source { parts.unnamed.push_unique(role) }
 
     // "Get Cook to bake" and "send Pip up the chimney" are addressed to the object.
-    if word is :verb(_) | :task(_) and previous is some("to" | "up") and parts.roles == [:object] {
+    if word is :verb(_) | :task_noun(_) | :task_verb(_)
+        and previous is some(:small(:to | :up))
+        and parts.roles == [:object] {
       parts.roles = [:addressed]
     }
 
     match word {
-      :person(:member(member)) if is_after_name and previous == "on" => {
+      :person(:member(member)) if is_after_name and previous == :small(:on) => {
         edit name = parts.names[parts.names.size - 1]
         if name.means_wearer { fail Puzzle.muddled }  // the head on Cook-on-Pip
         name = Name { ..name, half: :head, on: member.own_body }
       }
       :person(person) => {
-        if parts.loose_half is not none and not is_after_half(spellings[..at]) {
-          fail Puzzle.muddled
-        }
+        if parts.loose_half is not none and not is_after_half(words[..at]) { fail Puzzle.muddled }
 
         name = Name { person, half: parts.loose_half.take() }
         parts.names.push(
-          if name.half == :head and previous == "on" { name.with_half(:body) } else { name }
+          if name.half == :head and previous == :small(:on) { name.with_half(:body) } else { name }
         )
         parts.roles.push(role)
       }
-      :half(half) if is_after_name and following != "of" => {
+      :half(half) if is_after_name and following != :small(:of) => {
         edit name = parts.names[parts.names.size - 1]
 
         // the head on Cook's head on Pip's body
-        if name.means_wearer and half is :head and following == "on" { fail Puzzle.muddled }
+        if name.means_wearer and half is :head and following == :small(:on) { fail Puzzle.muddled }
         if name.on is none { name = name.with_half(half) }
       }
       :half(half) => {
@@ -118,34 +118,37 @@ fn take_apart(line: Str) -> Parts {
         parts.loose_half = half
       }
       :verb(verb) => parts.verbs.push_unique(verb)
-      :task(task) => parts.tasks.push_unique(task)
+      :task_noun(task) | :task_verb(task) => parts.tasks.push_unique(task)
       :room(room) => {
         parts.rooms.push_unique(room)
-        if previous == "from" { parts.is_from_room = true }
+        if previous == :small(:from) { parts.is_from_room = true }
       }
       :item(item) => parts.items.push_unique(item)
       // In "bake her a cake", it doesn't matter who she is.
       :unnamed => if parts.tasks.is_empty() { parts.unnamed.push_unique(role) }
-      :filler if spelling == "'s" => parts.owners.push(parts.names.size - 1)
-      :filler => role = role_after(role, spelling)
+      :possessive => parts.owners.push(parts.names.size - 1)
+      :small(small) => role = role_after(role, small)
+      :unknown(spelling) => fail Puzzle.unknown_word(spelling)
     }
 
     // No name is due after "sneeze at the pepper".
-    if word is not (:filler | :half(_)) or (spelling == "pepper" and role is :recipient | :source) {
+    if word is not (:small(_) | :possessive | :half(_))
+        or (word is :small(:pepper) and role is :recipient | :source) {
       role = parts.unmarked_role()
     }
 
     // A name goes on through "head" in "Cook's head on Pip's body".
     is_after_name = word is :person(_)
-      or (is_after_name and (spelling == "," or (word is :half(:head) and following == "on")))
+      or (is_after_name
+        and (word is :small(:pause) or (word is :half(:head) and following == :small(:on))))
   }
 
   if role is :recipient | :source { parts.unnamed.push_unique(role) }
-  if has_misjoined_name(spellings) { fail Puzzle.muddled }
+  if has_misjoined_name(words) { fail Puzzle.muddled }
 
   // "Ask Cook to bake" is an order, and "ask Cook about the cake" is a question.
   is_polite_order = parts.verbs.size > 1
-    or (not parts.tasks.is_empty() and not parts.is_question and spellings.first() == "ask")
+    or (not parts.tasks.is_empty() and not parts.is_question and line.begins_with_ask)
   if is_polite_order { parts.verbs.retain(verb => verb is not :ask) }
   parts.set_gift_owner_apart()
   parts
@@ -165,18 +168,17 @@ fn Parts.set_gift_owner_apart(edit self) {
 
 // Whether ON joins three people together, as in "Cook's head on Pip's body on Grimble", or joins
 // THEY to anyone.
-fn has_misjoined_name(spellings: [Text]) -> Bool {
+fn has_misjoined_name(words: [Word]) -> Bool {
   var people = List<Person>(), is_joined = false
-  for spelling in spellings {
-    word = vocabulary.meaning(spelling)
-    if word is some(:person(person)) {
+  for word in words {
+    if word is :person(person) {
       if not is_joined { people.clear() }
       people.push(person)
       if people.size == 3 or (people.size == 2 and people.has(:they)) { return true }
       is_joined = false
-    } else if spelling == "on" {
+    } else if word is :small(:on) {
       is_joined = true
-    } else if word is not some(:half(_)) and spelling is not ("of" | ",") {
+    } else if word is not (:half(_) | :small(:of | :pause)) {
       people.clear()
     }
   }
@@ -185,9 +187,9 @@ fn has_misjoined_name(spellings: [Text]) -> Bool {
 }
 
 // Whether a half leads straight up to the next name, as in "the head of Cook".
-fn is_after_half(before: [Text]) -> Bool {
-  nearest = before.last_where(spelling => spelling is not ("of" | "on")) else return false
-  vocabulary.meaning(nearest) is some(:half(_))
+fn is_after_half(before: [Word]) -> Bool {
+  nearest = before.last_where(word => word is not :small(:of | :on)) else return false
+  nearest is :half(_)
 }
 
 // The role of a name that came next, with no small word before it.

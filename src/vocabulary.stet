@@ -1,5 +1,4 @@
 // The words that the narrator understands.
-import unicode
 import ./agenda { Task }
 import ./cast { Head, Item, Room }
 
@@ -29,22 +28,47 @@ pub table Half | words: Str {
 // THEY are whoever was last given an order.
 pub type Person = member(Head) | they
 
+// The words that join the others up. The lexer spells a pause of any length ",".
+pub table Small | words: Str {
+  at            | "at"
+  to            | "to"
+  on            | "on"
+  with_         | "with"
+  from          | "from"
+  of            | "of"
+  in_           | "in"
+  into          | "into"
+  up            | "up"
+  down          | "down"
+  and_          | "and"
+  pause         | ","
+  weak_verb     | "have make open tell"
+  questioning   | "about does is what"
+  pepper        | "pepper"
+  filler        | "a an heads her his please you"
+}
+
+// The last three aren't in the dictionary. The lexer finds them.
 pub type Word =
   | verb(Verb)
   | person(Person)
   | half(Half)
-  | task(Task)
+  | task_noun(Task)
+  | task_verb(Task)
   | room(Room)
   | item(Item)
-  | unnamed  // HER or HIS by itself
-  | filler
+  | small(Small)
+  | unnamed     // HER or HIS by itself
+  | possessive  // the 'S before a thing
+  | unknown(Text)
 
-table member_words(head: Head) -> Str {
-  :maud    => "maud mauds aunt auntie"
-  :colonel => "colonel colonels col"
-  :grimble => "grimble grimbles butler"
-  :cook    => "cook cooks"
-  :pip     => "pip pips boy"
+// A member's names, and the common nouns that also mean them.
+table member_words(head: Head) -> (Str, Str) {
+  :maud    => ("maud mauds", "aunt auntie")
+  :colonel => ("colonel colonels col", "")
+  :grimble => ("grimble grimbles", "butler")
+  :cook    => ("cook cooks", "")
+  :pip     => ("pip pips", "boy")
 }
 
 // A task's nouns, and its verbs.
@@ -68,8 +92,6 @@ table task_words(task: Task) -> (Str, Str) {
   :spectacles => ("spectacles glasses ferret", "rescue")
 }
 
-pub fn is_noun_for(task: Task, spelling: Str) -> Bool { task_words(task).0.words().has(spelling) }
-
 table item_words(item: Item) -> Str {
   :handkerchief => "handkerchief hanky hankie"
   :matches      => "matches match"
@@ -78,28 +100,21 @@ table item_words(item: Item) -> Str {
   :teapot       => "teapot pot silver"
 }
 
-const filler = """
-  a about an and at does down from have heads her his in into is make of on open pepper please tell
-  to up what with you , 's
-  """
-
-// No typed word has brackets.
-const unnamed = "(somebody)"
-
 fn synonyms() -> List<(Word, Text)> {
-  var all: List<(Word, Text)> = [
-    (:filler, filler),
-    (:unnamed, unnamed),
-    (:person(:they), "they them"),
-  ]
+  var all: List<(Word, Text)> = [(:person(:they), "they them")]
+  for small in Small.all { all.push((:small(small), small.words)) }
   for verb in Verb.all { all.push((:verb(verb), verb.words)) }
-  for head in Head.all { all.push((:person(:member(head)), member_words(head))) }
   for half in Half.all { all.push((:half(half), half.words)) }
   for room in Room.all { all.push((:room(room), room.name)) }
   for item in Item.all { all.push((:item(item), item_words(item))) }
+  for head in Head.all {
+    (names, nouns) = member_words(head)
+    all.push((:person(:member(head)), "{names} {nouns}"))
+  }
+
   for task in Task.all {
     (nouns, verbs) = task_words(task)
-    all.push((:task(task), "{nouns} {verbs}"))
+    all.extend([(:task_noun(task), nouns), (:task_verb(task), verbs)])
   }
 
   all
@@ -118,103 +133,18 @@ const dictionary = make_dictionary()
 
 pub fn meaning(spelling: Str) -> Word? { dictionary.get(spelling) }
 
-// Each of these would otherwise be read as two people, two things or two orders, or as lacking a
-// name.
-const phrases = [
-  ("aunt maud", "maud"),
-  ("auntie maud", "maud"),
-  ("grimble butler", "grimble"),
-  ("grimble , butler", "grimble"),
-  (", on ", "on "),
-  ("tea pot", "teapot"),
-  ("sniff and sneeze", "sneeze"),
-  ("sniff pepper and sneeze", "sneeze"),
-  ("sneeze and swap heads", "swap"),
-  ("sneeze and swap with", "swap with"),
-  ("sneeze to swap", "swap"),
-  ("hand on ", "hand "),
-  ("pass on ", "pass "),
-]
-
-// Anything but a letter or a digit parts two words. A pause of any length is spelled ",".
-pub fn spellings(line: Str) -> List<Text> {
-  var plain = ""
-  for char in unicode.lower(line).chars {
-    if char is ',' | ':' | ';' | '.' | '!' {
-      plain.add(" , ")
-    } else {
-      plain.push_char(if unicode.is_letter(char) or char.is_digit() { char } else { ' ' })
-    }
-  }
-
-  plain = significant(without_please(plain.words().list())).join(" ")
-  for (phrase, word) in phrases { plain = plain.replace(phrase, word) }
-
-  words = plain.words().list()
-  List.filled_by(words.size, at => if is_heading(words, at) { "go" } else { copy words[at] })
-}
-
-// In "Cook, head to the hall" and "they head on down", HEAD is a verb. In "Cook, head on Pip's
-// body", it says which half.
-fn is_heading(words: [Str], at: Size) -> Bool {
-  if words.get(at) != "head" or words.get(at - 1) is not some("," | "they" | "them") {
-    return false
-  }
-
-  match words.get(at + 1) {
-    some("to" | "into" | "in" | "up" | "down") => true
-    some("on") =>
-      not (words.get(at + 2) is some(next) and meaning(next) is some(:person(_) | :half(_)))
+// Whether a word can follow HER or HIS, as in "her keys" and "his aunt".
+pub fn is_noun(spelling: Str) -> Bool {
+  match meaning(spelling) {
+    some(:half(_) | :room(_) | :item(_) | :task_noun(_) | :small(:pepper)) => true
+    some(:person(:member(head))) => member_words(head).1.words().has(spelling)
     else => false
   }
 }
 
-// Drops PLEASE from each end of a line, along with the pause that parts it from the rest.
-fn without_please(words: [Str]) -> List<Str> {
-  first = words.find_where(word => word is not ("please" | ",")) else return []
-  last = words.find_last_where(word => word is not ("please" | ",")) else return []
-  var kept = List<Str>()
-  for at, word in words {
-    is_outer_pause = word == "," and (at == 0 or at == words.size - 1)
-    if first <= at <= last or is_outer_pause { kept.push(word) }
-  }
-
-  kept
-}
-
-// "The Colonel's" is just "colonel", except straight before a thing, where a word "'s" follows it.
-fn significant(words: [Str]) -> List<Text> {
-  var kept = List<Text>()
-  for at, word in words {
-    if word is "her" | "his" and not begins_with_noun(words[at + 1..]) {
-      kept.push(unnamed)
-    } else if word is not ("s" | "the") {
-      kept.push(word)
-    }
-
-    if is_possessive(word) and begins_with_thing(words[at + 1..]) { kept.push("'s") }
-  }
-
-  kept
-}
-
-// The apostrophe may be left out, as in "cooks keys".
-fn is_possessive(word: Str) -> Bool {
-  word == "s" or (word.ends_with("s") and meaning(word) is some(:person(_)))
-}
-
-fn begins_with_thing(words: [Str]) -> Bool {
-  words is ["tea", "pot", ..] or (words is [first, ..] and meaning(first) is some(:item(_)))
-}
-
-// Whether HER or HIS before these words would say whose, as in "her keys" and "his aunt".
-fn begins_with_noun(words: [Str]) -> Bool {
-  first = words.first() else return false
-  match meaning(first) {
-    some(:half(_) | :room(_) | :item(_)) => true
-    some(:task(task)) => is_noun_for(task, first)
-    else => first is "aunt" | "auntie" | "butler" | "boy" | "pepper"
-  }
+// Whether a word makes a question of any line that it's in. KNOW does, unlike the rest of ASK's.
+pub fn is_questioning(spelling: Str) -> Bool {
+  spelling is "know" | "knows" or meaning(spelling) is some(:small(:questioning))
 }
 
 test "no spelling has two meanings" {
