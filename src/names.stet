@@ -3,7 +3,8 @@
 import ./cast { Body, Pair }
 import ./game { Order }
 import ./household { Household }
-import ./parser { Draft, Name }
+import ./name_reader { Name }
+import ./parser { Draft }
 import ./vocabulary { Half }
 
 pub type Question = who | which_half(Pair)

@@ -1,19 +1,10 @@
 // Turns a line into a command. It knows nothing of the game, so names are left as they were said.
 import ./agenda { Task }
-import ./cast { Body, Item, Room }
+import ./cast { Item, Room }
 import ./clauses
 import ./lexer
-import ./vocabulary { Half, Person, Small, Verb, Word }
-
-// A person, and the half of them that's meant, if the player said. The narrator's "Cook-on-Pip" is
-// Cook's head, with the body that it's said to be `on`. "The head on Pip" goes by Pip's body, but
-// it `means_wearer`.
-pub data Name { person: Person, half: Half? = none, on: Body? = none, means_wearer: Bool = false }
-
-// A head that's said to be on a body, or of one, is whichever head that body wears.
-fn Name.with_half(self, half: Half) -> Name {
-  Name { ..self, half, means_wearer: half is :body and (@means_wearer or @half == :head) }
-}
+import ./name_reader { Name }
+import ./vocabulary { Half, Small, Verb }
 
 pub type Action = perform(Task) | go(Room) | sneeze | give(Item) | fetch(Item)
 
@@ -70,15 +61,22 @@ type Parts {
 }
 
 fn take_apart(typed: Str) -> Parts {
-  var parts = Parts {}, is_after_name = false, role = Role.addressed
+  var parts = Parts {}, role = Role.addressed
   line = lexer.read_line(typed)
   words = line.words
   parts.is_question = line.is_question
   if not parts.is_question and clauses.has_two_orders(words) { fail Puzzle.muddled }
 
-  for at, word in words {
-    (previous, following) = (words.get(at - 1), words.get(at + 1))
-    if is_after_name and word is :small(:on) { continue }
+  pieces = name_reader.find_names(words)
+  for at, piece in pieces {
+    :word(word) = piece else {
+      if piece is :name(name) { parts.names.push(name) }
+      parts.roles.push(role)
+      role = parts.unmarked_role()
+      continue
+    }
+
+    previous = pieces.get(at - 1)
 
     // In "give the keys to, Pip", he may be the one who's addressed.
     is_name_past = word is :item(_) or (word is :small(:pause | :and_) and parts.names.is_empty())
@@ -86,49 +84,25 @@ fn take_apart(typed: Str) -> Parts {
 
     // "Get Cook to bake" and "send Pip up the chimney" are addressed to the object.
     if word is :verb(_) | :task_noun(_) | :task_verb(_)
-        and previous is some(:small(:to | :up))
+        and previous is some(:word(:small(:to | :up)))
         and parts.roles == [:object] {
       parts.roles = [:addressed]
     }
 
     match word {
-      :person(:member(member)) if is_after_name and previous == :small(:on) => {
-        edit name = parts.names[parts.names.size - 1]
-        if name.means_wearer { fail Puzzle.muddled }  // the head on Cook-on-Pip
-        name = Name { ..name, half: :head, on: member.own_body }
-      }
-      :person(person) => {
-        if parts.loose_half is not none and not is_after_half(words[..at]) { fail Puzzle.muddled }
-
-        name = Name { person, half: parts.loose_half.take() }
-        parts.names.push(
-          if name.half == :head and previous == :small(:on) { name.with_half(:body) } else { name }
-        )
-        parts.roles.push(role)
-      }
-      :half(half) if is_after_name and following != :small(:of) => {
-        edit name = parts.names[parts.names.size - 1]
-
-        // the head on Cook's head on Pip's body
-        if name.means_wearer and half is :head and following == :small(:on) { fail Puzzle.muddled }
-        if name.on is none { name = name.with_half(half) }
-      }
-      :half(half) => {
-        if parts.loose_half is not none { fail Puzzle.muddled }
-        parts.loose_half = half
-      }
+      :half(half) => parts.loose_half = half
       :verb(verb) => parts.verbs.push_unique(verb)
       :task_noun(task) | :task_verb(task) => parts.tasks.push_unique(task)
       :room(room) => {
         parts.rooms.push_unique(room)
-        if previous == :small(:from) { parts.is_from_room = true }
+        if previous == :word(:small(:from)) { parts.is_from_room = true }
       }
       :item(item) => parts.items.push_unique(item)
       // In "bake her a cake", it doesn't matter who she is.
       :unnamed => if parts.tasks.is_empty() { parts.unnamed.push_unique(role) }
       :possessive => parts.owners.push(parts.names.size - 1)
       :small(small) => role = role_after(role, small)
-      :unknown(spelling) => fail Puzzle.unknown_word(spelling)
+      :person(_) | :unknown(_) => {}
     }
 
     // No name is due after "sneeze at the pepper".
@@ -136,15 +110,9 @@ fn take_apart(typed: Str) -> Parts {
         or (word is :small(:pepper) and role is :recipient | :source) {
       role = parts.unmarked_role()
     }
-
-    // A name goes on through "head" in "Cook's head on Pip's body".
-    is_after_name = word is :person(_)
-      or (is_after_name
-        and (word is :small(:pause) or (word is :half(:head) and following == :small(:on))))
   }
 
   if role is :recipient | :source { parts.unnamed.push_unique(role) }
-  if has_misjoined_name(words) { fail Puzzle.muddled }
 
   // "Ask Cook to bake" is an order, and "ask Cook about the cake" is a question.
   is_polite_order = parts.verbs.size > 1
@@ -164,32 +132,6 @@ fn Parts.set_gift_owner_apart(edit self) {
   @gift_owner = @names.remove(at)
   _ = @roles.remove(at)
   @owners = []
-}
-
-// Whether ON joins three people together, as in "Cook's head on Pip's body on Grimble", or joins
-// THEY to anyone.
-fn has_misjoined_name(words: [Word]) -> Bool {
-  var people = List<Person>(), is_joined = false
-  for word in words {
-    if word is :person(person) {
-      if not is_joined { people.clear() }
-      people.push(person)
-      if people.size == 3 or (people.size == 2 and people.has(:they)) { return true }
-      is_joined = false
-    } else if word is :small(:on) {
-      is_joined = true
-    } else if word is not (:half(_) | :small(:of | :pause)) {
-      people.clear()
-    }
-  }
-
-  false
-}
-
-// Whether a half leads straight up to the next name, as in "the head of Cook".
-fn is_after_half(before: [Word]) -> Bool {
-  nearest = before.last_where(word => word is not :small(:of | :on)) else return false
-  nearest is :half(_)
 }
 
 // The role of a name that came next, with no small word before it.

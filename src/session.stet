@@ -4,10 +4,11 @@ import ./bickering { Bickering }
 import ./cast { Head, Pair }
 import ./game { Game, Order, Refusal }
 import ./hints
+import ./name_reader { Name }
 import ./names { NoSuchPair, NoTheyYet, NotTheGivers, Question }
 import ./narrator
 import ./page { Page, body_name, head_name, pair_name }
-import ./parser { Command, Draft, Name, Puzzle }
+import ./parser { Command, Draft, Puzzle }
 import ./report
 import ./views
 import ./vocabulary { Half, Verb }
