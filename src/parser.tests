@@ -503,3 +503,15 @@ test "each task can be ordered in the words of the list" {
   task = each(Task.all)
   expect parse(scenes.errand(task)) == :order(Draft { action: :perform(task) })
 }
+
+test "a gift's owner can come before or after its receiver, but there's only one" {
+  gift = Draft { action: :give(:keys), actor: cook, target: maud, owner: cooks_head }
+  expect parse("cook, give cook's head's keys to maud") == :order(gift)
+  expect parse("cook, give maud cook's head's keys") == :order(gift)
+  expect parse("cook, give cook's silver's teapot to maud") == :bare(:give)
+}
+
+test "a line is refused for the first thing that's wrong with its words" {
+  expect parse("xyzzy head body") fails :unknown_word("xyzzy")
+  expect parse("head body xyzzy") fails :muddled
+}
