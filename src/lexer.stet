@@ -7,11 +7,12 @@ pub data Line { words: List<Word>, is_question: Bool, begins_with_ask: Bool }
 pub fn read_line(typed: Str) -> Line {
   plain = without_punctuation(typed)
   spellings = without_please(plain.words().list())
-  Line {
-    words: words_of(spellings),
-    is_question: typed.contains("?") or spellings.any(vocabulary.is_questioning),
-    begins_with_ask: spellings.first_where(spelling => not is_silent(spelling)) == "ask",
-  }
+  words = words_of(spellings)
+  is_question = typed.contains("?")
+    or words.any(word => word is :small(:questioning))
+    or spellings.any(vocabulary.is_knowing)
+  begins_with_ask = spellings.first_where(spelling => not is_silent(spelling)) == "ask"
+  Line { words, is_question, begins_with_ask }
 }
 
 // Anything but a letter or a digit parts two words. A pause of any length is spelled ",".

@@ -142,10 +142,8 @@ pub fn is_noun(spelling: Str) -> Bool {
   }
 }
 
-// Whether a word makes a question of any line that it's in. KNOW does, unlike the rest of ASK's.
-pub fn is_questioning(spelling: Str) -> Bool {
-  spelling is "know" | "knows" or meaning(spelling) is some(:small(:questioning))
-}
+// Of the words for ASK, only these make a question of any line that they're in.
+pub fn is_knowing(spelling: Str) -> Bool { spelling is "know" | "knows" }
 
 test "no spelling has two meanings" {
   expect dictionary.size == synonyms().sum(((_, all)) => all.words().count())
