@@ -1,25 +1,16 @@
-// A sensible next order, for a player who is stuck. Its plan is made a step at a time, so a player
+// A sensible next order, for a player who is stuck. It's the next step of the day's plan, unless a
+// look ahead at tea finds that the plan won't pay. The plan is made a step at a time, so a player
 // who plans further ahead can do better.
-import ./agenda { Task, prerequisite }
-import ./cast { Body, Head, Item, Pair, Room }
+//
+// The claims write out the pass mark that HELP promises, 60, and the 59 that just fails. That way
+// they check `marks.to_pass`, and a slip in it can't change them too.
+import ./agenda { Task }
+import ./cast { Body, Item, Room }
 import ./game { Game, Order, last_turn }
-import ./household { Household }
 import ./marks
-import ./net
-
-pub type Aim =
-  | task(Task, Pair)
-  | reunion(Head)
-  | stifling
-  | dodging(Pair)
-  | sitting_out
-  | nothing_left
-  | quick_marks
-  | scraping_through
-  | out_of_time
-  | last_order
-
-pub data Advice { aim: Aim, order: Order }
+import ./ordinary_plan
+import ./steps { Advice }
+import ./thursday_plan
 
 pub fn advise(game: Game) -> Advice {
   proved require not game.is_over()
@@ -53,6 +44,18 @@ pub fn advise(game: Game) -> Advice {
 
   order = best_before_goodbye(game)
   Advice { aim: if order is :show_out { :out_of_time } else { :quick_marks }, order }
+}
+
+// Either day's plan is to get every task done and then every head home, however long that takes.
+fn next_in_plan(game: Game) -> Advice {
+  proved require game.turn < last_turn
+
+  claim game.allows(result.order)
+
+  match game.day {
+    :ordinary => ordinary_plan.next_step(game)
+    :thursday => thursday_plan.next_step(game)
+  }
 }
 
 // Nothing calls this. It's here for its claims, which hold from every moment of tea, and so from
@@ -212,195 +215,5 @@ fn orders_for(body: Body) -> List<Order> {
     }
   }
 
-  orders
-}
-
-// The plan is to get every task done and then every head home, however long that takes.
-fn next_in_plan(game: Game) -> Advice {
-  proved require game.turn < last_turn
-
-  claim game.allows(result.order)
-
-  if game.day is :thursday { return most_promising(game) }
-
-  house = game.house
-  tickled = house.body_under(game.tickled)
-  if game.is_teatime()
-      and game.orders_until_sneeze() == 1
-      and house.holder(:handkerchief) != tickled {
-    return Advice { aim: :stifling, order: :fetch(tickled, :handkerchief) }
-  }
-
-  open = Task.all.filter_map(task => pair_for(game, task).map(pair => (task, pair)))
-  nearest = open.min_by(((_, pair)) => house.head_on(pair.body) != pair.head)
-  if nearest is some((task, pair)) {
-    return Advice { aim: :task(task, pair), order: step_toward(house, task, pair) }
-  }
-
-  if Body.all.first_where(body => not house.pair(body).is_matched()) is some(body) {
-    return Advice { aim: :reunion(body.owner), order: step_to_join(house, body.owner, body) }
-  }
-
-  Advice { aim: :nothing_left, order: if game.is_teatime() { :show_out } else { :let_in } }
-}
-
-// Whether the pair could do the task now, once it was put together and given the tool.
-spec fn could_do(game: Game, pair: Pair, task: Task) -> Bool {
-  house = game.house
-  house.is_to_do(task)
-    and (task.kind is :chore or game.is_teatime())
-    and house.knows(pair.head, task.fact)
-    and pair.body.ability == task.ability
-    and (if prerequisite(task) is some(first) { not house.is_to_do(first) } else { true })
-    and (if task.tool is some(tool) { house.holder(tool) is not none } else { true })
-}
-
-// The pair that could do a task, or none if it isn't to do or has to wait for something else.
-fn pair_for(game: Game, task: Task) -> Pair? {
-  claim if result is some(found) { could_do(game, found, task) }
-
-  house = game.house
-  if not house.is_to_do(task) or (task.kind is :request and not game.is_teatime()) { return none }
-  if prerequisite(task) is some(first) and house.is_to_do(first) { return none }
-  if task.tool is some(tool) and house.holder(tool) is none { return none }
-  body = try Body.all.first_where(each => each.ability == task.ability)
-  if house.knows(house.head_on(body), task.fact) { return house.pair(body) }
-  Pair { head: try Head.all.first_where(head => house.knows(head, task.fact)), body }
-}
-
-fn step_toward(house: Household, task: Task, pair: Pair) -> Order {
-  if house.pair(pair.body) != pair { return step_to_join(house, pair.head, pair.body) }
-  if task.tool is some(tool) and house.holder(tool) != pair.body { return :fetch(pair.body, tool) }
-  :perform(pair.body, task)
-}
-
-// A sneeze that lands the head on the body, or else a retreat from the crowd that's in the way.
-fn step_to_join(house: Household, head: Head, body: Body) -> Order {
-  proved require house.head_on(body) != head
-
-  claim never panics
-  claim (result is :sneeze_at(one, other) and one != other)
-    or (result is :go(walker, to) and house.room_of(walker) != to)
-
-  // With no room empty, everyone is alone, so the first trial is a plain swap.
-  spec is_full = every room: Room { Body.all.any(each => house.room_of(each) == room) }
-  prove if is_full { house.is_alone(body) }
-
-  carrier = house.body_under(head)
-  for (sneezer, target) in [(carrier, body), (body, carrier)] {
-    if after_sneeze_at(house, sneezer, target).head_on(body) == head {
-      return :sneeze_at(sneezer, target)
-    }
-  }
-
-  prove not house.is_alone(body)
-  empty = Room.all.first_where(room => Body.all.all(each => house.room_of(each) != room))
-  :go(body, empty else panic("five bodies with a crowd among them leave one of five rooms empty"))
-}
-
-fn after_sneeze_at(house: Household, sneezer: Body, target: Body) -> Household {
-  var trial = copy house
-  trial.walk(sneezer, house.room_of(target))
-  trial.sneeze(sneezer)
-  trial
-}
-
-// Thursday leaves no time to take the tasks as they come. So each useful order is tried out, along
-// with the tickle, habit or search that the board forecasts after it.
-fn most_promising(game: Game) -> Advice {
-  proved require game.turn < last_turn
-
-  claim game.allows(result.order)
-
-  var best = Advice { aim: :sitting_out, order: :wait }, most: Int? = none
-  for step in useful_steps(game) {
-    worth = prospects(game.preview(step.order) else continue)
-    if most is some(top) and top >= worth { continue }
-    (best, most) = (step, worth)
-  }
-
-  best
-}
-
-// Orders that would get on with something, unless they're refused.
-fn useful_steps(game: Game) -> List<Advice> {
-  house = game.house
-  var steps = List<Advice>()
-  for task in Task.all {
-    pair = pair_for(game, task) else continue
-    if game.netted == pair.body { continue }
-    var orders = ways_to_join(house, pair) + [:perform(pair.body, task)]
-    if task.tool is some(tool) { orders.push(:fetch(pair.body, tool)) }
-    for order in orders { steps.push(Advice { aim: :task(task, pair), order }) }
-  }
-
-  // Heads go home last, unless that would open the net.
-  is_idle = steps.is_empty()
-  for body in Body.all {
-    if not is_idle and game.netted != body { continue }
-    for order in ways_to_join(house, Pair { head: body.owner, body }) {
-      steps.push(Advice { aim: :reunion(body.owner), order })
-    }
-  }
-
-  if game.is_teatime() and game.orders_until_sneeze() == 1 {
-    steps.push(Advice {
-      aim: :stifling,
-      order: :fetch(house.body_under(game.tickled), :handkerchief),
-    })
-  }
-
-  // The parlour is never searched.
-  if game.next_search() is some((room, 1)) and net.quarry(house, room) is some(body) {
-    steps.push(Advice { aim: :dodging(house.pair(body)), order: :go(body, :parlour) })
-  }
-
-  if steps.is_empty() {
-    steps.push(Advice {
-      aim: :nothing_left,
-      order: if game.is_teatime() { :show_out } else { :let_in },
-    })
-  }
-
-  steps
-}
-
-// It matters who goes to whom, since that decides where they both end up.
-fn ways_to_join(house: Household, pair: Pair) -> List<Order> {
-  carrier = house.body_under(pair.head)
-  if carrier == pair.body { return [] }
-  ways = [(carrier, pair.body), (pair.body, carrier)]
-    .filter(((sneezer, target)) => after_sneeze_at(house, sneezer, target).pair(pair.body) == pair)
-    .map(((sneezer, target)) => Order.sneeze_at(sneezer, target))
-  if ways.is_empty() { [step_to_join(house, pair.head, pair.body)] } else { ways }
-}
-
-// How well things stand, in about tenths of a mark. A head at home counts for little, since it may
-// have to leave again, and the nearest task's delay counts twice. Some lists are passed with little
-// to spare, so run slow/every_list.sh after any change to Thursday's plan.
-fn prospects(game: Game) -> Int {
-  delays = game.house.agenda.tasks()
-    .filter(task => game.house.is_to_do(task) and (task.kind is :chore or game.is_teatime()))
-    .map(task => delay(game, task))
-  sheet = marks.sheet(game)
-
-  // Nothing below can overflow.
-  prove delays.size <= 17 and every each in delays { 0 <= each <= 4 }
-  prove 0 <= delays.sum() <= 68
-  prove 0 <= sheet.chores <= 170 and 0 <= sheet.hospitality <= 170 and 0 <= sheet.heads <= 15
-  10 * (sheet.chores + sheet.hospitality + sheet.sneezes + sheet.catches)
-    + sheet.heads
-    - 10 * ((delays.min() else 0) + delays.sum())
-}
-
-// Roughly how many orders it will be until the task can be ordered.
-fn delay(game: Game, task: Task) -> Int {
-  claim 0 <= result <= 4
-
-  pair = pair_for(game, task) else return 3
-  var orders = 0
-  if game.house.pair(pair.body) != pair { orders += 1 }
-  if task.tool is some(tool) and game.house.holder(tool) != pair.body { orders += 1 }
-  if game.netted == pair.body { orders += 2 }
   orders
 }

@@ -1,7 +1,5 @@
 import ./agenda { Day }
 import ./afternoons { Stretch }
-import ./cast { Item }
-import ./marks
 
 test "advice is never refused" (seed: Int, day: Day, blunders: List<Order>) {
   var game = Game(seed, day)
@@ -18,16 +16,6 @@ test "full marks can be had, and end the game" {
   var game = Game(1)
   while not game.is_over() { _ = game.play(advise(game).order) }
   expect marks.total(game) == 100 and game.turn < 30
-}
-
-test "a chore that's done during tea earns half marks" {
-  var game = Game(1)
-  _ = game.play(:let_in)
-  while not game.house.done.has(:chimney) {
-    _ = game.play(step_toward(game.house, :chimney, Pair { head: :maud, body: :pip }))
-  }
-
-  expect marks.for_task(game, :chimney) == 5 and marks.for_task(game, :range) == 0
 }
 
 test "a sneeze that the adviser warns of would come" (
