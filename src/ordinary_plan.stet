@@ -4,36 +4,33 @@ import ./agenda { Task }
 import ./cast { Body, Pair }
 import ./game { Game, Order, last_turn }
 import ./household { Household }
-import ./steps { Advice, pair_for, step_to_join }
+import ./steps { Advice, pair_for, ways_to_join }
 
 pub fn next_step(game: Game) -> Advice {
   proved require game.turn < last_turn
 
   claim game.allows(result.order)
 
-  house = game.house
-  tickled = house.body_under(game.tickled)
-  if game.is_teatime()
-      and game.orders_until_sneeze() == 1
-      and house.holder(:handkerchief) != tickled {
-    return Advice { aim: :stifling, order: :fetch(tickled, :handkerchief) }
-  }
+  if steps.stifling(game) is some(advice) { return advice }
 
+  house = game.house
   open = Task.all.filter_map(task => pair_for(game, task).map(pair => (task, pair)))
   nearest = open.min_by(((_, pair)) => house.head_on(pair.body) != pair.head)
   if nearest is some((task, pair)) {
     return Advice { aim: :task(task, pair), order: step_toward(house, task, pair) }
   }
 
-  if Body.all.first_where(body => not house.pair(body).is_matched()) is some(body) {
-    return Advice { aim: :reunion(body.owner), order: step_to_join(house, body.owner, body) }
+  for body in Body.all {
+    if ways_to_join(house, Pair { head: body.owner, body })[..] is [order, ..] {
+      return Advice { aim: :reunion(body.owner), order }
+    }
   }
 
-  Advice { aim: :nothing_left, order: if game.is_teatime() { :show_out } else { :let_in } }
+  steps.nothing_left(game)
 }
 
 fn step_toward(house: Household, task: Task, pair: Pair) -> Order {
-  if house.pair(pair.body) != pair { return step_to_join(house, pair.head, pair.body) }
+  if ways_to_join(house, pair)[..] is [order, ..] { return order }
   if task.tool is some(tool) and house.holder(tool) != pair.body { return :fetch(pair.body, tool) }
   :perform(pair.body, task)
 }

@@ -42,38 +42,35 @@ pub fn pair_for(game: Game, task: Task) -> Pair? {
   Pair { head: try Head.all.first_where(head => house.knows(head, task.fact)), body }
 }
 
-// A sneeze that lands the head on the body, or else a retreat from the crowd that's in the way.
-pub fn step_to_join(house: Household, head: Head, body: Body) -> Order {
-  proved require house.head_on(body) != head
-
+// Each sneeze that lands the head on the body, or else a retreat from the crowd that's in the way.
+// It matters who goes to whom, since that decides where they both end up.
+pub fn ways_to_join(house: Household, pair: Pair) -> List<Order> {
   claim never panics
-  claim (result is :sneeze_at(one, other) and one != other)
-    or (result is :go(walker, to) and house.room_of(walker) != to)
+  claim result.is_empty() == (house.head_on(pair.body) == pair.head)
+  claim every order in result {
+    (order is :sneeze_at(one, other) and one != other)
+      or (order is :go(walker, to) and house.room_of(walker) != to)
+  }
+
+  (carrier, body) = (house.body_under(pair.head), pair.body)
+  if carrier == body { return [] }
 
   // With no room empty, everyone is alone, so the first trial is a plain swap.
   spec is_full = every room: Room { Body.all.any(each => house.room_of(each) == room) }
   prove if is_full { house.is_alone(body) }
 
-  carrier = house.body_under(head)
+  var sneezes = List<Order>()
   for (sneezer, target) in [(carrier, body), (body, carrier)] {
-    if after_sneeze_at(house, sneezer, target).head_on(body) == head {
-      return :sneeze_at(sneezer, target)
+    if after_sneeze_at(house, sneezer, target).head_on(body) == pair.head {
+      sneezes.push(:sneeze_at(sneezer, target))
     }
   }
 
+  if not sneezes.is_empty() { return sneezes }
+
   prove not house.is_alone(body)
   empty = Room.all.first_where(room => Body.all.all(each => house.room_of(each) != room))
-  :go(body, empty else panic("five bodies with a crowd among them leave one of five rooms empty"))
-}
-
-// It matters who goes to whom, since that decides where they both end up.
-pub fn ways_to_join(house: Household, pair: Pair) -> List<Order> {
-  carrier = house.body_under(pair.head)
-  if carrier == pair.body { return [] }
-  ways = [(carrier, pair.body), (pair.body, carrier)]
-    .filter(((sneezer, target)) => after_sneeze_at(house, sneezer, target).pair(pair.body) == pair)
-    .map(((sneezer, target)) => Order.sneeze_at(sneezer, target))
-  if ways.is_empty() { [step_to_join(house, pair.head, pair.body)] } else { ways }
+  [:go(body, empty else panic("five bodies with a crowd among them leave one of five rooms empty"))]
 }
 
 fn after_sneeze_at(house: Household, sneezer: Body, target: Body) -> Household {
@@ -81,4 +78,17 @@ fn after_sneeze_at(house: Household, sneezer: Body, target: Body) -> Household {
   trial.walk(sneezer, house.room_of(target))
   trial.sneeze(sneezer)
   trial
+}
+
+// Sends for the handkerchief, if a head would otherwise sneeze during tea after this order.
+pub fn stifling(game: Game) -> Advice? {
+  if not game.is_teatime() or game.orders_until_sneeze() != 1 { return none }
+  tickled = game.house.body_under(game.tickled)
+  if game.house.holder(:handkerchief) == tickled { return none }
+  Advice { aim: :stifling, order: :fetch(tickled, :handkerchief) }
+}
+
+// Moves the Inspector along, in or out.
+pub fn nothing_left(game: Game) -> Advice {
+  Advice { aim: :nothing_left, order: if game.is_teatime() { :show_out } else { :let_in } }
 }

@@ -43,25 +43,14 @@ fn useful_steps(game: Game) -> List<Advice> {
     }
   }
 
-  if game.is_teatime() and game.orders_until_sneeze() == 1 {
-    useful.push(Advice {
-      aim: :stifling,
-      order: :fetch(house.body_under(game.tickled), :handkerchief),
-    })
-  }
+  if steps.stifling(game) is some(advice) { useful.push(advice) }
 
   // The parlour is never searched.
   if game.next_search() is some((room, 1)) and net.quarry(house, room) is some(body) {
     useful.push(Advice { aim: :dodging(house.pair(body)), order: :go(body, :parlour) })
   }
 
-  if useful.is_empty() {
-    useful.push(Advice {
-      aim: :nothing_left,
-      order: if game.is_teatime() { :show_out } else { :let_in },
-    })
-  }
-
+  if useful.is_empty() { useful.push(steps.nothing_left(game)) }
   useful
 }
 
