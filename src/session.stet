@@ -66,7 +66,7 @@ spec fn Session.is_ordered(self, command: Command, order: Order) -> Bool {
     (:half(half), some((draft, :which_half(pair)))) => names.spells_out(
       house,
       @they,
-      names.with_answer(house, @they, draft, names.half_of(pair, half)),
+      names.with_answer(house, @they, draft, names.choice_name(pair, half)),
       order,
     )
     (:bare(:wait), _) => order is :wait
@@ -124,8 +124,10 @@ pub fn Session.reply(edit self, line: Str) -> Page {
   match (command, @pending.take()) {
     (:order(draft), _) => @consider(edit page, draft)
     (:name(actor), some((draft, :who))) => @consider(edit page, Draft { ..draft, actor })
-    (:half(half), some((draft, :which_half(pair)))) =>
-      @consider(edit page, names.with_answer(@game.house, @they, draft, names.half_of(pair, half)))
+    (:half(half), some((draft, :which_half(pair)))) => @consider(
+      edit page,
+      names.with_answer(@game.house, @they, draft, names.choice_name(pair, half)),
+    )
     (:name(name), some((draft, :which_half(pair))))
       if names.is_answer(@game.house, @they, pair, name) =>
         @consider(edit page, names.with_answer(@game.house, @they, draft, name))
@@ -143,7 +145,7 @@ pub fn Session.reply(edit self, line: Str) -> Page {
 // Replies to ASK or LOOK AT with a name. Neither asks which half.
 fn Session.describe(self, edit page: Page, name: Name, is_asked: Bool) {
   house = @game.house
-  Pair { head, body } = names.halves(@they, name) else {
+  Pair { head, body } = names.namesakes(@they, name) else {
     page.say(no_they_yet)
     return
   }
