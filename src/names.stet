@@ -28,20 +28,24 @@ pub fn namesakes(they: Pair?, name: Name) -> Pair? {
   }
 }
 
-fn identify(house: Household, they: Pair?, name: Name) -> Body? {
+// The bodies of the pairs that a name could mean: one if it's clear, two if it isn't, and none for
+// THEY before there are any.
+fn candidates(house: Household, they: Pair?, name: Name) -> List<Body> {
+  claim every body: Body { result.has(body) == answers_to(house, they, body, name) }
+  claim result.is_empty() == (stands_for(they, name) is none)
+  claim (result.size > 1) == is_unclear(house, they, name)
+
   // A name is only taken to mean someone if nobody else answers to it.
-  claim if result is some(meant) {
-    every body: Body { answers_to(house, they, body, name) == (body == meant) }
+  claim if result.size == 1 {
+    every body: Body { answers_to(house, they, body, name) == (body == result[0]) }
   }
 
-  claim (result is none) == (stands_for(they, name) is none or is_unclear(house, they, name))
-
-  pair = try namesakes(they, name)
+  pair = namesakes(they, name) else return []
   under_head = house.body_under(pair.head)
   match name.half {
-    some(:head) => under_head
-    some(:body) => pair.body
-    none => if under_head == pair.body { under_head } else { none }
+    some(:head) => [under_head]
+    some(:body) => [pair.body]
+    none => if under_head == pair.body { [under_head] } else { [under_head, pair.body] }
   }
 }
 
@@ -52,26 +56,11 @@ pub fn false_pair(house: Household, they: Pair?, name: Name) -> Pair? {
   if house.head_on(body) == head { none } else { Pair { head, body } }
 }
 
+// Refuses a name that can't be anybody's, and returns the namesakes of any other.
 fn vet(house: Household, they: Pair?, name: Name) -> Pair {
   meant = namesakes(they, name) else fail NoTheyYet {}
   if false_pair(house, they, name) is some(pair) { fail NoSuchPair { pair } }
   meant
-}
-
-fn identify_or_ask(house: Household, they: Pair?, given: Name?) -> Body {
-  name = given else fail Question.who
-  meant = vet(house, they, name)
-  identify(house, they, name) else fail Question.which_half(meant)
-}
-
-// The one or two pairs that a name could mean.
-fn candidates(house: Household, they: Pair?, name: Name) -> List<Body> {
-  meant = vet(house, they, name)
-  if identify(house, they, name) is some(body) {
-    [body]
-  } else {
-    [house.body_under(meant.head), meant.body]
-  }
 }
 
 // Fails with a Question if there's any doubt about who is meant. The actor is asked about first.
@@ -99,22 +88,8 @@ pub fn resolve(house: Household, they: Pair?, draft: Draft) -> Order {
         or draft.owner?.person == :they)
   }
 
-  // No answer about the actor could save these orders, so the player isn't asked for one.
-  has_target = draft.action is :sneeze | :give(_) | :fetch(_)
-  if they is none and has_target and draft.target?.person == :they { fail NoTheyYet {} }
-  if draft.action is :give(_) and draft.actor is some(giver) and draft.owner is some(owner) {
-    (givers, owners) = (candidates(house, they, giver), candidates(house, they, owner))
-    if not givers.any(body => owners.has(body)) { fail NotTheGivers {} }
-  }
-
-  actor = if draft.actor is none
-      and draft.action is :give(item)
-      and house.holder(item) is some(holder) {
-    holder
-  } else {
-    identify_or_ask(house, they, draft.actor)
-  }
-
+  refuse_if_hopeless(house, they, draft)
+  actor = identify_actor(house, they, draft)
   match draft.action {
     :perform(task) => :perform(actor, task)
     :go(room) => :go(actor, room)
@@ -126,6 +101,35 @@ pub fn resolve(house: Household, they: Pair?, draft: Draft) -> Order {
   }
 }
 
+// No answer about the actor could save these orders, so the player isn't asked for one.
+fn refuse_if_hopeless(house: Household, they: Pair?, draft: Draft) {
+  has_target = draft.action is :sneeze | :give(_) | :fetch(_)
+  if they is none and has_target and draft.target?.person == :they { fail NoTheyYet {} }
+
+  if draft.action is :give(_) and draft.actor is some(giver) and draft.owner is some(owner) {
+    _ = vet(house, they, giver)
+    _ = vet(house, they, owner)
+    owners = candidates(house, they, owner)
+    if not candidates(house, they, giver).any(body => owners.has(body)) { fail NotTheGivers {} }
+  }
+}
+
+// A gift with no giver comes from whoever has the thing.
+fn identify_actor(house: Household, they: Pair?, draft: Draft) -> Body {
+  if draft.actor is none and draft.action is :give(item) and house.holder(item) is some(holder) {
+    return holder
+  }
+
+  identify_or_ask(house, they, draft.actor)
+}
+
+fn identify_or_ask(house: Household, they: Pair?, given: Name?) -> Body {
+  name = given else fail Question.who
+  meant = vet(house, they, name)
+  [body] = candidates(house, they, name)[..] else fail Question.which_half(meant)
+  body
+}
+
 // Whether a name answers "Which half?". One that isn't a clear name for either choice may still be
 // an attempt at one, which is then corrected or asked about in its turn.
 pub fn is_answer(house: Household, they: Pair?, asked: Pair, name: Name) -> Bool {
@@ -135,7 +139,7 @@ pub fn is_answer(house: Household, they: Pair?, asked: Pair, name: Name) -> Bool
       or names_choice(house, they, asked, name, :body))
 
   if mentions_asked(they, asked, name) { return true }
-  body = identify(house, they, name) else return false
+  [body] = candidates(house, they, name)[..] else return false
   false_pair(house, they, name) is none
     and (house.head_on(body) == asked.head or body == asked.body)
 }
@@ -177,9 +181,7 @@ pub fn with_answer(house: Household, they: Pair?, draft: Draft, answer: Name) ->
       Draft { ..draft, target: answer }
     }
 
-  if draft.actor is some(actor)
-      and namesakes(they, actor) is not none
-      and identify(house, they, actor) is none {
+  if draft.actor is some(actor) and candidates(house, they, actor).size > 1 {
     return Draft { ..draft, actor: answer }
   }
 
