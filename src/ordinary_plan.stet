@@ -7,7 +7,7 @@ import ./household { Household }
 import ./steps { Advice, pair_for, ways_to_join }
 
 pub fn next_step(game: Game) -> Advice {
-  proved require game.turn < last_turn
+  proved require game.day is :ordinary and game.turn < last_turn
 
   claim game.allows(result.order)
 
