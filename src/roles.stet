@@ -18,11 +18,12 @@ pub data Party { name: Name, role: Role, is_owner: Bool = false }
 pub data Roles {
   parties: List<Party> = [],
   unnamed: List<Role> = [],  // Where a name was due and none came, as in SNEEZE AT HER.
-  possessives: Size = 0,
+  possessives: Size,
 }
 
 pub fn assign(pieces: [Piece]) -> Roles {
-  var assigner = Assigner {}
+  possessives = pieces.count(piece => piece is :word(:possessive))
+  var assigner = Assigner { roles: Roles { possessives } }
   for at, piece in pieces {
     match piece {
       :name(name) => assigner.read_name(name)
@@ -42,7 +43,7 @@ pub fn assign(pieces: [Piece]) -> Roles {
 }
 
 type Assigner {
-  roles: Roles = Roles {},
+  roles: Roles,
   next: Role = :addressed,  // The role that a name would have if it came now.
   is_past_deed: Bool = false,
   is_past_task: Bool = false,
@@ -112,6 +113,5 @@ fn Assigner.address_object(edit self) {
 }
 
 fn Assigner.mark_owner(edit self) {
-  @roles.possessives += 1
   if edit @roles.parties.last() is some(party) { party.is_owner = true }
 }
