@@ -12,15 +12,15 @@ cp src/* "$copy/src"
 cd "$copy"
 
 for part in 0 1 2 3; do
-  cat >> src/game.tests <<END
+  cat >> src/every_game.tests <<END
 
 test "every list passes, part $part" {
   set_time_limit(1h)
   for at, agenda in every_list() {
-    if at % 4 == $part { expect_advice_to_pass(agenda) }
+    if at % 4 == $part { expect_advice_to_pass(:thursday, agenda) }
   }
 }
 END
 done
 
-stet test --optimized src/game.tests --only "every list passes"
+stet test --optimized src/every_game.tests --only "every list passes"

@@ -1,10 +1,26 @@
-import ./advice
-import ./afternoons { Stretch }
 import ./marks
 
 // Everyone is in one piece, and Cook's nose tickles.
 fn calm_game(turn: Turn = 0) -> Game {
   Game { house: Household(), turn, tickled: :cook, rng: random.new(1) }
+}
+
+// Only this module can rig a game, so every_game.tests does it through these.
+pub fn opening_with(day: Day, take house: Household, tickled: Head) -> Game {
+  Game { ..calm_game(), day, house, tickled }
+}
+
+pub fn with_tickled(game: Game, tickled: Head) -> Game { Game { ..game, tickled } }
+pub fn with_generator(game: Game, rng: random.Rng) -> Game { Game { ..game, rng } }
+
+pub fn generator_that_tickles(head: Head) -> random.Rng {
+  for seed in 0..100 {
+    var game = Game { ..calm_game(turn: 1), rng: random.new(seed) }
+    _ = game.play(:wait)
+    if game.tickled == head { return random.new(seed) }
+  }
+
+  panic("every nose tickles for some seed")
 }
 
 test "nobody starts with their own head" (seed: Int, day: Day) {
@@ -219,147 +235,6 @@ test "every event is true, and nothing moves without one" (
     expect rooms.all((body, room) => game.house.room_of(body) == room)
     expect holders.all((item, holder) => game.house.holder(item) == holder)
   }
-}
-
-test "following the advice passes, after every opening shuffle and every run of tickles" {
-  set_time_limit(120s)
-  var openings = List<Household>()
-  for seed in 0..2000 { openings.push_unique(Game(seed).house) }
-
-  // There are 44 ways to give five people the wrong heads. The two that put every head two places
-  // from home can only be reached through another, and the opening sneezes stop there.
-  expect openings.size == 42
-
-  // The adviser looks ahead, so each later tickle has to come from the game's own generator.
-  generators = Head.all.map(generator_that_tickles)
-
-  // Each round plays up to the next tickle. Games that have come to the same state are merged.
-  var games =
-    openings.flat_map(house => Head.all.map(tickled => Game { ..calm_game(), house, tickled }))
-  while not games.is_empty() {
-    var next = Map<Text, Game>()
-    for start in games {
-      // The round that begins at 22 has the last tickle, so the nose that's drawn next is unused.
-      for rng in generators.first_items(if start.turn < 22 { 5 } else { 1 }) {
-        var game = Game { ..start, rng }, has_sneezed = false
-        while not has_sneezed and not game.is_over() {
-          has_sneezed = game.orders_until_sneeze() == 1
-          _ = game.play(advice.advise(game).order)
-        }
-
-        if game.is_over() {
-          expect marks.total(game) >= 60
-        } else {
-          next[game.fingerprint()] = game
-        }
-      }
-    }
-
-    games = next.values()
-  }
-}
-
-// slow/every_list.sh does this for all 420 lists. These are two of the hardest.
-test "following the advice passes on Thursday, after every opening shuffle and every run of tickles" {
-  set_time_limit(120s)
-  chores: List<Task> = each(
-    [:range, :cake, :still, :shell, :drain, :boiler],
-    [:range, :parrot, :safe, :still, :piano, :drain],
-  )
-  agenda = every_list().first_where(list => chores.all(task => list.has(task)))
-    else panic("any list can come up")
-  expect_advice_to_pass(agenda)
-}
-
-fn every_list() -> List<Agenda> {
-  var lists = Map<List<Task>, Agenda>()
-  for seed in 0..6000 {
-    agenda = Agenda.drawn(seed)
-    lists[agenda.tasks()] = agenda
-  }
-
-  expect lists.size == 420
-  lists.values()
-}
-
-fn every_opening(agenda: Agenda) -> List<Household> {
-  var reached: List<Household> = [Household(agenda)], at = 0
-  while at < reached.size {
-    for sneezer in Body.all {
-      var house = copy reached[at]
-      if house.matched_count() > 0 { house.sneeze(sneezer) }
-      reached.push_unique(house)
-    }
-
-    at += 1
-  }
-
-  reached.filter(house => house.matched_count() == 0)
-}
-
-// Each round gives the next tickle to each nose in turn, and plays up to it. That covers every run
-// of tickles because, before tea, advice doesn't depend on any later one.
-fn expect_advice_to_pass(agenda: Agenda) {
-  generators = Head.all.map(generator_that_tickles)
-  var games = every_opening(agenda).map(house => Game { ..calm_game(), day: :thursday, house })
-  expect games.size == 42
-  while not games.is_empty() {
-    var next = Map<Text, Game>()
-    for start in games {
-      for tickled in Head.all {
-        var game = Game { ..start, tickled }, has_sneezed = false
-        while not has_sneezed and not game.is_teatime() {
-          has_sneezed = game.orders_until_sneeze() == 1
-          _ = game.play(advice.advise(game).order)
-        }
-
-        if has_sneezed {
-          game.tickled = :cook  // The next round replaces this, so it mustn't keep games apart.
-          next[game.fingerprint()] = game
-        } else {
-          // The generator picks the nose for the last tickle, after the 26th order.
-          for rng in generators { expect passes_at_tea(Game { ..game, rng }) }
-        }
-      }
-    }
-
-    games = next.values()
-  }
-}
-
-// This stops at 60, since it's proved that advice during tea ends with no less than it began with.
-fn passes_at_tea(take game: Game) -> Bool {
-  while marks.total(game) < 60 and not game.is_over() { _ = game.play(advice.advise(game).order) }
-  marks.total(game) >= 60
-}
-
-test "before tea, advice doesn't depend on a tickle that the board doesn't show" (
-  seed: Int,
-  stretches: List<Stretch>,
-  other_seed: Int,
-) {
-  for game in afternoons.states(seed, :thursday, stretches) {
-    if game.is_teatime() { break }
-    expect advice.advise(game) == advice.advise(Game { ..game, rng: random.new(other_seed) })
-  }
-}
-
-fn generator_that_tickles(head: Head) -> random.Rng {
-  for seed in 0..100 {
-    var game = Game { ..calm_game(turn: 1), rng: random.new(seed) }
-    _ = game.play(:wait)
-    if game.tickled == head { return random.new(seed) }
-  }
-
-  panic("every nose tickles for some seed")
-}
-
-fn Game.fingerprint(self) -> Text {
-  people = Body.all.map(body => (@house.head_on(body), @house.room_of(body), @house.pockets(body)))
-  held = Body.all.filter(body => @netted == body)
-  listeners = Head.all.filter(head => @house.knows(head, :combination))
-  progress = Task.all.map(task => (@house.done.has(task), @done_in_time.has(task)))
-  "{@turn} {@tickled} {@sneezes_seen} {@catches} {held} {people} {listeners} {progress}"
 }
 
 test "a seed has the same opening shuffle and tickles on either day" (seed: Int) {
