@@ -3,7 +3,7 @@ import ./agenda { Task }
 import ./cast { Body, Pair }
 import ./game { Event, Refusal, Sneeze }
 import ./household { Missing }
-import ./page { Page, body_name, capitalized, head_name, listed, pair_name }
+import ./page { Page, body_name, capitalized, head_name, pair_name }
 import ./scenes
 
 pub fn tell(edit page: Page, event: Event) {

@@ -73,7 +73,7 @@ fn ending(verdict: Verdict) -> Text {
     :failed => "FAILED. He will be back on Thursday, with a colleague and a net."
     :passed => "PASSED. \"I have seen worse,\" he says, \"though not all in one family.\""
     :commended =>
-      "COMMENDED. There will be a small brass plaque. Aunt Maud's body has already " + "stolen it."
+      "COMMENDED. There will be a small brass plaque. Aunt Maud's body has already stolen it."
     :perfect => "A MODEL HOUSEHOLD. On the doorstep he turns to say so, stoops to pat the ferret, "
       + "and sneezes. The ferret has since done very well at the Ministry."
   }
