@@ -89,8 +89,7 @@ fn every_opening(agenda: Agenda) -> List<Household> {
 // Where a round can leave the game, for each nose that may tickle next. The adviser looks ahead, so
 // that nose has to come from the game's own generator.
 fn after_round(start: Game, generators: [random.Rng]) -> List<Game> {
-  // A test above shows that advice before tea doesn't depend on that nose, so one round does for
-  // all.
+  // Before tea the advice doesn't depend on that nose, as a test above shows, so one round will do.
   if start.day is :thursday and not start.is_teatime() {
     (game, has_sneezed) = play_round(start)
     return if has_sneezed { Head.all.map(tickled => with_tickled(game, tickled)) } else { [game] }
@@ -101,8 +100,7 @@ fn after_round(start: Game, generators: [random.Rng]) -> List<Game> {
     .map(rng => play_round(with_generator(start, rng)).0)
 }
 
-// A round lasts until the next tickle or the start of tea. This also says whether a tickle ended
-// it.
+// Plays until the next tickle or the start of tea, and says whether it reached a tickle.
 fn play_round(take game: Game) -> (Game, Bool) {
   was_teatime = game.is_teatime()
   var has_sneezed = false
@@ -114,8 +112,7 @@ fn play_round(take game: Game) -> (Game, Bool) {
   (game, has_sneezed)
 }
 
-// Thursday stops at 60, since it's proved that advice during tea ends with no less than it began
-// with.
+// Thursday stops at 60, since it's proved that following advice at tea never ends with less.
 fn is_settled(game: Game) -> Bool {
   game.is_over() or (game.day is :thursday and game.is_teatime() and marks.total(game) >= 60)
 }

@@ -1,5 +1,4 @@
-// The ordinary day has time to take the tasks as they come, starting with any whose pair is
-// together.
+// The ordinary day has time to take the tasks as they come. One whose pair is together goes first.
 import ./agenda { Task }
 import ./cast { Body, Pair }
 import ./game { Game, Order, last_turn }

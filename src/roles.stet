@@ -18,7 +18,7 @@ pub data Party { name: Name, role: Role, is_owner: Bool = false }
 pub data Roles {
   parties: List<Party> = [],
   unnamed: List<Role> = [],  // Where a name was due and none came, as in SNEEZE AT HER.
-  possessives: Size,
+  possessives: Size,         // All of them, even one that follows no name, or the same name again.
 }
 
 pub fn assign(pieces: [Piece]) -> Roles {
