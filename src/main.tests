@@ -9,6 +9,15 @@ test "the game ends quietly at QUIT, or at the end of the input" with scenarios 
   })
 }
 
+test "the example in README.md gets a chore done" with scenarios {
+  scenarios.run(main, autostart: false, () => {
+    played = run_command("--seed 1", input: "maud, unblock the chimney\nhead\nlist\n").stdout
+    expect played.contains("Which half of Aunt Maud do you mean?\n  1. The HEAD, on Pip's body")
+    expect played.contains("Maud-on-Pip goes up the kitchen chimney like a duchess")
+    expect played.contains("[x] unblock the chimney")
+  })
+}
+
 test "a seed repeats an afternoon, and has to be a number" with scenarios {
   scenarios.run(main, autostart: false, () => {
     input = "wait\n".repeat(30)
