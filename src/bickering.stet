@@ -1,5 +1,5 @@
 // What the heads say to each other. It has no effect on the game.
-import ./cast { Body, Head, Pair }
+import ./cast { Head, Pair }
 import ./game { Event, Refusal }
 import ./page { Page, short_name }
 import ./script

@@ -1,6 +1,6 @@
 // Thursday as a player meets it, in typed lines.
 import ./agenda { Task }
-import ./cast { Body, Head, Pair }
+import ./cast { Pair }
 import ./game { Game }
 import ./scenes
 import ./session { Session }
