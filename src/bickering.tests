@@ -1,3 +1,4 @@
+import ./cast { Body }
 import ./household { Missing }
 
 fn landing(edit bickering: Bickering, pair: Pair) -> List<Text> {
@@ -13,7 +14,7 @@ test "a mismatched head complains, and the body's owner answers" {
 }
 
 test "every pair has something new to say, three times running" {
-  pair = Pair { head: each(Head.all), body: each(cast.Body.all) }
+  pair = Pair { head: each(Head.all), body: each(Body.all) }
   var bickering = Bickering(), heard = Set<Text>()
   for _ in 0..3 { heard.extend(landing(edit bickering, pair)) }
   expect heard.size == if pair.is_matched() { 3 } else { 6 }
