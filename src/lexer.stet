@@ -8,10 +8,11 @@ pub fn read_line(typed: Str) -> Line {
   plain = without_punctuation(typed)
   spellings = without_please(plain.words().list())
   words = words_of(spellings)
+  has_ask = words.any(word => word is :verb(:ask))
   is_question = typed.contains("?")
     or words.any(word => word is :small(:questioning))
-    or spellings.any(vocabulary.is_knowing)
-  begins_with_ask = spellings.first_where(spelling => not is_silent(spelling)) == "ask"
+    or (has_ask and spellings.any(vocabulary.is_knowing))
+  begins_with_ask = has_ask and spellings.first_where(spelling => not is_silent(spelling)) == "ask"
   Line { words, is_question, begins_with_ask }
 }
 
